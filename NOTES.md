@@ -1,0 +1,16 @@
+# Notes
+
+## Open questions
+SPEC.md is a short brief, so the file formats and commands in README.md are our own. These choices are the likeliest to need the owner's word.
+- **Which feed gets a lamp that is equally near to two?** For now, the one that comes first in the drawing, read line by line. The lamp's load isn't split.
+- **What is "nearest"?** For now, the fewest characters along the wiring. A sketch has no lengths in metres.
+- **Are ratings currents or watts?** For now, currents. A sketch has no voltages, so nothing notices a 5 V lamp on a 12 V supply.
+- **Is a lamp that no controller reaches an error?** For now it is, since it could have no number.
+
+## Rules that must always hold
+1. The lamps on a chain are numbered one after another, in the order that the signal reaches them. Plain cable uses no numbers.
+2. Every lamp that I drew gets exactly one number, or the sketch is refused.
+3. A strip that is entered against its arrow is refused.
+4. Every lamp is charged to its nearest feed along connected power wiring. If no feed is connected to it, it's reported as unpowered.
+5. No load is lost or counted twice, and I'm told when a supply has more than it's rated for.
+6. Every lamp gets the color at its own position in the picture, and the values come out in wiring order.
