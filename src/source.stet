@@ -1,0 +1,52 @@
+// Places in the files that people write, and the mistakes that are found there.
+import unicode
+
+// Both are counted from 1, and a column is one character.
+pub data Place { line: Int, column: Int }
+
+pub type Direction = left | right | up | down
+
+pub table Direction.opposite(self) -> Direction {
+  :left  => :right
+  :right => :left
+  :up    => :down
+  :down  => :up
+}
+
+pub fn Place.toward(self, direction: Direction) -> Place {
+  match direction {
+    :left => Place { ..self, column: @column - 1 }
+    :right => Place { ..self, column: @column + 1 }
+    :up => Place { ..self, line: @line - 1 }
+    :down => Place { ..self, line: @line + 1 }
+  }
+}
+
+pub Place is Shown {
+  fn text(self) -> Text { "{@line}:{@column}" }
+}
+
+// Why a file is refused. There's no place if it's about the file as a whole.
+pub data Mistake { place: Place? = none, message: Text }
+
+// Calls `declare` with the words of each line, apart from blank lines and comments.
+pub fn each_declaration(lines: [Str], declare: fn(Place, [Str]) fails Mistake) {
+  for index, line in lines {
+    (code, _) = line.cut_text("//")
+    words = code.words().list()
+    if not words.is_empty() { declare(Place { line: index + 1, column: 1 }, words) }
+  }
+}
+
+// Reads a character that is being given a meaning. It has to be one column wide, or things that
+// line up in an editor wouldn't line up for us.
+pub fn parse_symbol(word: Str, place: Place) -> Char {
+  if word.char_list() is [symbol]
+      and unicode.char_width(symbol) == 1
+      and not symbol.is_space()
+      and not symbol.is_unsafe_to_print() {
+    return symbol
+  }
+
+  fail Mistake { place, message: "'{word}' isn't a single character that is one column wide" }
+}
