@@ -1,10 +1,6 @@
-fn refusal(text: Str) -> Text {
-  _ = parse(text.lines()) catch mistake {
-    return "{mistake.place else panic("it has a place")}: {mistake.message}"
-  }
+import ./helpers
 
-  "accepted"
-}
+fn refusal(text: Str) -> Text { helpers.refusal(() => parse(text.lines())) }
 
 fn Legend.only_part(self, symbol: Char) -> Part {
   some([part]) = @parts(symbol) else panic("the symbol draws one part")

@@ -29,11 +29,17 @@ pub Place is Shown {
 // Why a file is refused. There's no place if it's about the file as a whole.
 pub data Mistake { place: Place? = none, message: Text }
 
+fn without_comment(line: Str) -> Str { line.cut_text("//").0 }
+
+// Returns the index of the line that ends a file's declarations.
+pub fn find_heading(lines: [Str], heading: Str) -> Size? {
+  lines.find_where(line => without_comment(line).trim() == heading)
+}
+
 // Calls `declare` with the words of each line, apart from blank lines and comments.
 pub fn each_declaration(lines: [Str], declare: fn(Place, [Str]) fails Mistake) {
   for index, line in lines {
-    (code, _) = line.cut_text("//")
-    words = code.words().list()
+    words = without_comment(line).words().list()
     if not words.is_empty() { declare(Place { line: index + 1, column: 1 }, words) }
   }
 }

@@ -1,0 +1,28 @@
+// What the tests of several modules share.
+import ./source { Mistake }
+
+// Makes a sketch whose drawing begins on line 11, so that "12:3" is its row 2 and column 3.
+pub fn sketch_of(rows: [Str]) -> Text {
+  header = """
+    lamp o 60mA
+    lamp * 12.5mA GRB
+
+    supply A 200mA
+    supply B 120mA
+
+    controller C
+    controller D from 100
+
+    drawing:
+    """
+  "{header}\n{rows.join("\n")}\n"
+}
+
+// Returns the place and the message of the mistake that `attempt` fails with.
+pub fn refusal<T>(attempt: fn() -> T fails Mistake) -> Text {
+  _ = attempt() catch mistake {
+    return if mistake.place is some(place) { "{place}: {mistake.message}" } else { mistake.message }
+  }
+
+  "accepted"
+}

@@ -1,0 +1,27 @@
+import ./helpers { refusal, sketch_of }
+
+fn places(text: Str) -> Text { parse(text).pieces.map(piece => "{piece.place}").join(" ") }
+
+test "pieces are listed in reading order, and a crossing is two" {
+  expect places(sketch_of(["C o", "", " #"])) == "11:1 11:3 13:2 13:2"
+}
+
+test "a column is a character, and not a byte" {
+  expect places("lamp ● 1A\ndrawing:\n●●") == "3:1 3:2"
+}
+
+test "what an editor adds unseen is ignored" {
+  expect places("\u{feff}lamp o 1A\r\ndrawing: // the wall\r\no \t\r\n\r\n") == "3:1"
+}
+
+test "a sketch needs a drawing with lamps" {
+  expect refusal(() => parse("")) == "expected a line that says 'drawing:', above the drawing"
+  expect refusal(() => parse(sketch_of(["C-A"]))) == "the drawing has no lamps"
+}
+
+test "a stray character is refused" {
+  expect refusal(() => parse(sketch_of(["Co0"])))
+    == "11:3: '0' isn't wiring, and hasn't been declared"
+  expect refusal(() => parse(sketch_of(["\tCo"])))
+    == "11:1: a tab has no fixed width, so use spaces"
+}
