@@ -24,7 +24,21 @@ pub fn parse(text: Str) -> Sketch {
     fail Mistake { message: "the drawing has no lamps" }
   }
 
+  check_controllers(pieces)
   Sketch { supplies: symbols.supplies(), pieces }
+}
+
+// Two chains with one name would have lamps that nothing tells apart.
+fn check_controllers(pieces: [Piece]) {
+  var drawn = Set<Char>()
+  for piece in pieces {
+    :controller(controller) = piece.part else continue
+    if drawn.has(controller.name) {
+      fail Mistake { place: piece.place, message: "controller {controller.name} is drawn twice" }
+    }
+
+    drawn.add(controller.name)
+  }
 }
 
 fn parts_at(symbols: Legend, symbol: Char, place: Place) -> List<Part> {

@@ -25,3 +25,7 @@ test "a stray character is refused" {
   expect refusal(() => parse(sketch_of(["\tCo"])))
     == "11:1: a tab has no fixed width, so use spaces"
 }
+
+test "a controller is drawn once" {
+  expect refusal(() => parse(sketch_of(["Co Co"]))) == "11:4: controller C is drawn twice"
+}

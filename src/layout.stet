@@ -1,0 +1,58 @@
+// Gives every lamp its number and its position.
+import ./grid { Grid, Position }
+import ./legend { Controller, LampType }
+import ./routes { Route }
+import ./sketch { Piece }
+import ./source { Place }
+import ./wiring
+
+pub data Lamp { piece: Size, kind: LampType, number: Int, place: Place, position: Position }
+
+// The lamps are in wiring order.
+pub data Chain { controller: Controller, route: Route, lamps: List<Lamp> }
+
+pub data Layout { chains: List<Chain>, grid: Grid }
+
+// The chain has just the lamps on its route, in that order, and they count up from its controller's
+// first number.
+spec fn is_numbered(pieces: [Piece], chain: Chain) -> Bool {
+  chain.route.size > 0
+    and (every piece in chain.route { piece < pieces.size })
+    and pieces[chain.route[0]].part == :controller(chain.controller)
+    and chain.lamps.map(lamp => lamp.piece) == chain.route.filter(piece => is_lamp(pieces, piece))
+    and every index, lamp in chain.lamps { lamp.number == chain.controller.first_number + index }
+}
+
+spec fn is_lamp(pieces: [Piece], piece: Size) -> Bool {
+  piece < pieces.size and pieces[piece].part is :lamp(_)
+}
+
+pub fn Layout.of(pieces: [Piece]) -> Layout {
+  claim if succeeds {
+    every chain in result.chains { is_numbered(pieces, chain) }
+  }
+
+  claim if succeeds {
+    result.chains.map(chain => chain.route)
+      == routes.follow_all(pieces, wiring.links(pieces, :signal))
+  }
+
+  lamp_grid = Grid.around(pieces.filter(piece => piece.part is :lamp(_)).map(piece => piece.place))
+  followed = routes.follow_all(pieces, wiring.links(pieces, :signal))
+  Layout { chains: followed.map(route => number_lamps(pieces, route, lamp_grid)), grid: lamp_grid }
+}
+
+fn number_lamps(pieces: [Piece], route: Route, lamp_grid: Grid) -> Chain {
+  claim is_numbered(pieces, result) and result.route == route
+
+  :controller(controller) = pieces[route[0]].part else panic("a route starts at its controller")
+  var lamps = List<Lamp>()
+  for piece in route {
+    :lamp(kind) = pieces[piece].part else continue
+    place = pieces[piece].place
+    number = controller.first_number + lamps.size
+    lamps.push(Lamp { piece, kind, number, place, position: lamp_grid.position(place) })
+  }
+
+  Chain { controller, route, lamps }
+}
