@@ -6,7 +6,14 @@ import ./sketch { Piece }
 import ./source { Place }
 import ./wiring
 
-pub data Lamp { piece: Size, kind: LampType, number: Int, place: Place, position: Position }
+pub data Lamp {
+  piece: Size,
+  kind: LampType,
+  controller: Char,
+  number: Int,
+  place: Place,
+  position: Position,
+}
 
 // The lamps are in wiring order.
 pub data Chain { controller: Controller, route: Route, lamps: List<Lamp> }
@@ -42,6 +49,9 @@ pub fn Layout.of(pieces: [Piece]) -> Layout {
   Layout { chains: followed.map(route => number_lamps(pieces, route, lamp_grid)), grid: lamp_grid }
 }
 
+// Lists all the lamps in wiring order, one chain after another.
+pub fn Layout.lamps(self) -> List<Lamp> { @chains.flat_map(chain => chain.lamps) }
+
 fn number_lamps(pieces: [Piece], route: Route, lamp_grid: Grid) -> Chain {
   claim is_numbered(pieces, result) and result.route == route
 
@@ -51,7 +61,8 @@ fn number_lamps(pieces: [Piece], route: Route, lamp_grid: Grid) -> Chain {
     :lamp(kind) = pieces[piece].part else continue
     place = pieces[piece].place
     number = controller.first_number + lamps.size
-    lamps.push(Lamp { piece, kind, number, place, position: lamp_grid.position(place) })
+    position = lamp_grid.position(place)
+    lamps.push(Lamp { piece, kind, controller: controller.name, number, place, position })
   }
 
   Chain { controller, route, lamps }

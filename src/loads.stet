@@ -1,0 +1,111 @@
+// Charges each lamp to its nearest feed, and totals the load on each feed and each supply.
+import ./layout { Lamp }
+import ./legend { Supply }
+import ./nearest { Reach }
+import ./sketch { Piece, Sketch }
+import ./source { Place }
+import ./wiring
+
+// Totals have 128 bits, so that no list of ratings can overflow one.
+pub data FeedLoad { piece: Size, place: Place, supply: Char, lamps: List<Lamp>, microamps: i128 }
+pub data SupplyLoad { supply: Supply, microamps: i128 }
+
+pub data Loads {
+  nearest: List<Reach?>,  // for each piece
+  feeds: List<FeedLoad>,
+  supplies: List<SupplyLoad>,
+  unpowered: List<Lamp>,
+}
+
+spec fn is_charged_to(found: [Reach?], lamp: Lamp, feed: Size) -> Bool {
+  lamp.piece < found.size and found[lamp.piece] is some(reach) and reach.feed == feed
+}
+
+// A feed has just the lamps that it's nearest to, and its load is the sum of their ratings.
+spec fn is_totaled(pieces: [Piece], found: [Reach?], lamps: [Lamp], feed: FeedLoad) -> Bool {
+  feed.piece < pieces.size
+    and pieces[feed.piece].part is :feed(supply)
+    and feed.supply == supply.name
+    and feed.lamps == lamps.filter(lamp => is_charged_to(found, lamp, feed.piece))
+    and feed.microamps == feed.lamps.sum(lamp => lamp.kind.rating)
+}
+
+spec fn feed_pieces(pieces: [Piece]) -> [Int] {
+  last = pieces.last() else return []
+  earlier = feed_pieces(pieces[..pieces.size - 1])
+  if last.part is :feed(_) { earlier + [pieces.size - 1] } else { earlier }
+}
+
+pub fn Loads.of(drawn: Sketch, lamps: [Lamp]) -> Loads {
+  require lamps.all(lamp => lamp.piece < drawn.pieces.size)
+
+  claim result.nearest.size == drawn.pieces.size
+  claim nearest.are_real(drawn.pieces, wiring.links(drawn.pieces, :power), result.nearest)
+  claim nearest.are_best(drawn.pieces, wiring.links(drawn.pieces, :power), result.nearest)
+  claim result.unpowered == lamps.filter(lamp => result.nearest[lamp.piece] is none)
+  claim result.feeds.map(feed => Int(feed.piece)) == feed_pieces(drawn.pieces)
+  claim every feed in result.feeds { is_totaled(drawn.pieces, result.nearest, lamps, feed) }
+  claim result.supplies.map(load => load.supply) == drawn.supplies
+  claim every load in result.supplies {
+    load.microamps
+      == result.feeds.filter(feed => feed.supply == load.supply.name).sum(feed => feed.microamps)
+  }
+
+  found = nearest.feeds(drawn.pieces, wiring.links(drawn.pieces, :power))
+  feeds = total_feeds(drawn.pieces, found, lamps)
+  supplies = drawn.supplies.map(supply => total_supply(supply, feeds))
+  unpowered = lamps.filter(lamp => found[lamp.piece] is none)
+  Loads { nearest: found, feeds, supplies, unpowered }
+}
+
+fn total_feeds(pieces: [Piece], found: [Reach?], lamps: [Lamp]) -> List<FeedLoad> {
+  claim result.map(feed => Int(feed.piece)) == feed_pieces(pieces)
+  claim every feed in result { is_totaled(pieces, found, lamps, feed) }
+
+  var charged = List.filled(pieces.size, List<Lamp>())
+  for index, lamp in lamps {
+    invariant charged.size == pieces.size
+    invariant every feed in 0..charged.size {
+      charged[feed] == lamps[..index].filter(earlier => is_charged_to(found, earlier, feed))
+    }
+
+    if found[lamp.piece] is some(reach) { charged[reach.feed].push(lamp) }
+  }
+
+  var feeds = List<FeedLoad>()
+  for index, piece in pieces {
+    invariant feeds.map(feed => Int(feed.piece)) == feed_pieces(pieces[..index])
+    invariant every feed in feeds { is_totaled(pieces, found, lamps, feed) }
+
+    :feed(supply) = piece.part else continue
+    feeds.push(FeedLoad {
+      piece: index,
+      place: piece.place,
+      supply: supply.name,
+      lamps: charged[index],
+      microamps: total(charged[index]),
+    })
+  }
+
+  feeds
+}
+
+pub fn total(lamps: [Lamp]) -> i128 {
+  claim result == lamps.sum(lamp => lamp.kind.rating)
+
+  lamps.sum(lamp => i128(lamp.kind.rating))
+}
+
+fn total_supply(supply: Supply, feeds: [FeedLoad]) -> SupplyLoad {
+  own_feeds = feeds.filter(feed => feed.supply == supply.name)
+  SupplyLoad { supply, microamps: own_feeds.sum(feed => feed.microamps) }
+}
+
+pub fn SupplyLoad.is_overloaded(self) -> Bool { @microamps > @supply.rating }
+
+pub fn Loads.is_sound(self) -> Bool {
+  claim result
+    == (@unpowered.size == 0 and every load in @supplies { load.microamps <= load.supply.rating })
+
+  @unpowered.is_empty() and not @supplies.any(load => load.is_overloaded())
+}
