@@ -3,6 +3,7 @@ import cli
 import io
 import system
 import ./layout { Layout }
+import ./loads { Loads }
 import ./reports
 import ./sketch { Sketch }
 import ./source { Mistake }
@@ -12,11 +13,13 @@ data Options { command: Command }
 
 type Command =
   | numbers(sketch: cli.File)  // show the number that each lamp answers to
+  | load(sketch: cli.File)     // total the load on each feed and supply
 
 Options is cli.Cli { command as "COMMAND" }
 
 const exit_refused: u8 = 1
 const exit_input_output: u8 = 2
+const exit_underpowered: u8 = 3
 
 data Failure { exit_code: u8, message: Text }
 
@@ -51,6 +54,15 @@ fn run(command: Command) {
     :numbers(file) => {
       (_, plan) = read_sketch(file)
       print(reports.numbers(plan))
+    }
+    :load(file) => {
+      (drawn, plan) = read_sketch(file)
+      totals = Loads.of(drawn, plan.lamps())
+      print(reports.load(totals))
+      if not totals.is_sound() {
+        message = "{file.text()}: a lamp is unpowered or a supply is overloaded"
+        fail Failure { exit_code: exit_underpowered, message }
+      }
     }
   }
 }

@@ -13,7 +13,7 @@ test "numbers shows a chain where it's drawn" with scenarios {
   with_wall(["C>oooooo+", "        |", "  oo-ooo<"], () => {
     expect run_command("numbers wall") == printed("""
       controller  lamps  numbers
-      C              11  0 to 10
+      C              11  0-10
 
       The grid is 6 wide and 2 high.
         0  1  2  3  4  5
@@ -35,9 +35,42 @@ test "numbers names the controller if there are several" with scenarios {
   })
 }
 
+test "load lists each feed and supply" with scenarios {
+  with_wall(["CAoo--B", " :", "Do*"], () => {
+    expect run_command("load wall") == printed("""
+      feed  at          load  lamps  numbers
+      A     11:2  0.192500 A      4  C:0-1 D:100-101
+      B     11:7     0.000 A      0  none
+
+      supply        load   rating  status
+      A       0.192500 A  0.200 A  0.007500 A to spare
+      B          0.000 A  0.120 A  0.120 A to spare
+      """)
+  })
+}
+
+test "load reports overloads and unpowered lamps, and exits with 3" with scenarios {
+  with_wall(["Co~Booo~oo"], () => {
+    report = printed("""
+      feed  at       load  lamps  numbers
+      B     11:4  0.180 A      3  C:1-3
+
+      supply     load   rating  status
+      A       0.000 A  0.200 A  0.200 A to spare
+      B       0.180 A  0.120 A  OVERLOADED by 0.060 A
+
+      UNPOWERED: 3 lamps, needing 0.180 A
+        C:0 at 11:2
+        C:4-5 at 11:9
+      """)
+    stderr = "lightstrip: wall: a lamp is unpowered or a supply is overloaded\n"
+    expect run_command("load wall") == CommandResult { ..report, exit_code: 3, stderr }
+  })
+}
+
 test "a wiring mistake prints its place, and no result" with scenarios {
   with_wall(["Coo<oo"], () => {
-    expect run_command("numbers wall") == CommandResult {
+    expect run_command(each("numbers wall", "load wall")) == CommandResult {
       exit_code: 1,
       stderr: "lightstrip: wall:11:4: the signal enters this strip against its arrow\n",
     }

@@ -1,6 +1,8 @@
 // What the commands print for people to read.
 import unicode
-import ./layout { Chain, Layout }
+import ./current
+import ./layout { Chain, Lamp, Layout }
+import ./loads { FeedLoad, Loads, SupplyLoad }
 
 // Lists the chains, and then shows each lamp's number at its position.
 pub fn numbers(plan: Layout) -> Text {
@@ -20,7 +22,7 @@ fn number_range(chain: Chain) -> Text {
 }
 
 fn span(first: Int, last: Int) -> Text {
-  if first == last { "{first}" } else { "{first} to {last}" }
+  if first == last { "{first}" } else { "{first}-{last}" }
 }
 
 fn number_grid(plan: Layout) -> Text {
@@ -46,4 +48,69 @@ fn number_grid(plan: Layout) -> Text {
   }
 
   output
+}
+
+pub fn load(totals: Loads) -> Text {
+  var sections = List<Text>()
+  if not totals.feeds.is_empty() { sections.push(feed_table(totals.feeds)) }
+  if not totals.supplies.is_empty() { sections.push(supply_table(totals.supplies)) }
+  if not totals.unpowered.is_empty() { sections.push(unpowered_list(totals.unpowered)) }
+  sections.join("\n")
+}
+
+fn feed_table(feeds: [FeedLoad]) -> Text {
+  var rows: List<List<Text>> = [["feed", "at", "load", "lamps", "numbers"]]
+  for feed in feeds {
+    labels = runs(feed.lamps).map(run => run.label())
+    rows.push([
+      "{feed.supply}",
+      "{feed.place}",
+      current.text(feed.microamps),
+      "{feed.lamps.size}",
+      if labels.is_empty() { "none" } else { labels.join(" ") },
+    ])
+  }
+
+  unicode.format_table(rows, [:left, :left, :right, :right])
+}
+
+fn supply_table(supplies: [SupplyLoad]) -> Text {
+  var rows: List<List<Text>> = [["supply", "load", "rating", "status"]]
+  for total in supplies {
+    rating = total.supply.rating
+    margin = current.text((total.microamps - rating).abs())
+    status = if total.is_overloaded() { "OVERLOADED by {margin}" } else { "{margin} to spare" }
+    rows.push(["{total.supply.name}", current.text(total.microamps), current.text(rating), status])
+  }
+
+  unicode.format_table(rows, [:left, :right, :right])
+}
+
+fn unpowered_list(lamps: [Lamp]) -> Text {
+  needed = current.text(loads.total(lamps))
+  var output = "UNPOWERED: {lamps.size.with_noun("lamp", "lamps")}, needing {needed}\n"
+  for run in runs(lamps) { output.add("  {run.label()} at {run.first.place}\n") }
+  output
+}
+
+// Lamps with consecutive numbers on one chain.
+type Run { first: Lamp, last_number: Int }
+
+fn Run.label(self) -> Text { "{@first.controller}:{span(@first.number, @last_number)}" }
+
+fn Run.continues_with(self, lamp: Lamp) -> Bool {
+  lamp.controller == @first.controller and lamp.number == @last_number + 1
+}
+
+fn runs(lamps: [Lamp]) -> List<Run> {
+  var found = List<Run>()
+  for lamp in lamps {
+    if found.last() is some(run) and run.continues_with(lamp) {
+      found[found.size - 1].last_number = lamp.number
+    } else {
+      found.push(Run { first: lamp, last_number: lamp.number })
+    }
+  }
+
+  found
 }
