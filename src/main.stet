@@ -2,6 +2,7 @@
 import cli
 import io
 import system
+import ./exports
 import ./layout { Layout }
 import ./loads { Loads }
 import ./reports
@@ -14,6 +15,7 @@ data Options { command: Command }
 type Command =
   | numbers(sketch: cli.File)  // show the number that each lamp answers to
   | load(sketch: cli.File)     // total the load on each feed and supply
+  | map(sketch: cli.File)      // write each lamp's position, as CSV
 
 Options is cli.Cli { command as "COMMAND" }
 
@@ -63,6 +65,10 @@ fn run(command: Command) {
         message = "{file.text()}: a lamp is unpowered or a supply is overloaded"
         fail Failure { exit_code: exit_underpowered, message }
       }
+    }
+    :map(file) => {
+      (_, plan) = read_sketch(file)
+      print(exports.position_map(plan.lamps()))
     }
   }
 }

@@ -68,9 +68,28 @@ test "load reports overloads and unpowered lamps, and exits with 3" with scenari
   })
 }
 
+test "map lists positions in wiring order" with scenarios {
+  with_wall(["Co-o", "   |", " o-o"], () => {
+    expect run_command("map wall") == printed("""
+      controller,number,x,y,line,column
+      C,0,0,0,11,2
+      C,1,1,0,11,4
+      C,2,1,1,13,4
+      C,3,0,1,13,2
+      """)
+  })
+}
+
+test "a controller's name can't break the CSV" with scenarios {
+  with_wall([], () => {
+    write_file("odd", "lamp o 1A\ncontroller ,\ndrawing:\n,o")
+    expect run_command("map odd").stdout.lines()[1] == `",",0,0,0,4,2`
+  })
+}
+
 test "a wiring mistake prints its place, and no result" with scenarios {
   with_wall(["Coo<oo"], () => {
-    expect run_command(each("numbers wall", "load wall")) == CommandResult {
+    expect run_command(each("numbers wall", "load wall", "map wall")) == CommandResult {
       exit_code: 1,
       stderr: "lightstrip: wall:11:4: the signal enters this strip against its arrow\n",
     }
