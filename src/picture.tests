@@ -1,0 +1,36 @@
+import ./helpers
+
+fn refusal(text: Str) -> Text { helpers.refusal(() => parse(text)) }
+
+fn colors(text: Str) -> Text {
+  parse(text).rows.map(row => row.map(color => hex(color)).join(" ")).join("; ")
+}
+
+fn hex(cell: Color?) -> Text {
+  color = cell else return "-"
+  [color.red, color.green, color.blue].map(value => Int(value).hex(2)).join("")
+}
+
+test "the standard colors need no declaration" {
+  expect colors(".rgb\ncmyw") == "000000 ff0000 00ff00 0000ff; 00ffff ff00ff ffff00 ffffff"
+}
+
+test "a picture can add colors, and replace standard ones" {
+  expect colors("// Dusk\ncolor ░ #FF8801\ncolor r 100000\npicture:\n░rg") == "ff8801 100000 00ff00"
+}
+
+test "a space has no color, and a blank line is no row" {
+  text = "\n r  \r\n\ng\n\n"
+  expect colors(text) == "- ff0000; 00ff00"
+  expect parse(text).width() == 2 and parse(text).height() == 2
+}
+
+test "mistakes are refused with their place" {
+  expect refusal("rg\nrx")
+    == "2:2: 'x' isn't a color (declare your own above a line that says 'picture:')"
+  expect refusal("color o\npicture:") == "1:1: expected a line like 'color o ff8800'"
+  expect refusal("color o 000000\ncolor o 000000\npicture:") == "2:1: 'o' is declared twice"
+  digits = each("fff", "ff880000", "gg0000", "+12345", "##ff8800")
+  expect refusal("color o {digits}\npicture:")
+    == "1:1: '{digits}' isn't six hex digits, such as ff8800"
+}
