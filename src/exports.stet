@@ -2,6 +2,7 @@
 // wiring order.
 import csv
 import ./layout { Lamp }
+import ./paint { Channels }
 
 pub fn position_map(lamps: [Lamp]) -> Text {
   var writer = csv.Writer.for_programs(',', :lf)
@@ -13,6 +14,18 @@ pub fn position_map(lamps: [Lamp]) -> Text {
       lamp.place.line,
       lamp.place.column,
     ])
+  }
+
+  writer.take_text()
+}
+
+pub fn color_values(lamps: [Lamp], values: [Channels]) -> Text {
+  require values.size == lamps.size
+
+  var writer = csv.Writer.for_programs(',', :lf)
+  writer.write_row(["controller", "number", "first", "second", "third"])
+  for index, lamp in lamps {
+    write_lamp(edit writer, lamp, values[index].map(value => Int(value)))
   }
 
   writer.take_text()

@@ -5,6 +5,8 @@ import system
 import ./exports
 import ./layout { Layout }
 import ./loads { Loads }
+import ./paint
+import ./picture
 import ./reports
 import ./sketch { Sketch }
 import ./source { Mistake }
@@ -13,9 +15,10 @@ import ./source { Mistake }
 data Options { command: Command }
 
 type Command =
-  | numbers(sketch: cli.File)  // show the number that each lamp answers to
-  | load(sketch: cli.File)     // total the load on each feed and supply
-  | map(sketch: cli.File)      // write each lamp's position, as CSV
+  | numbers(sketch: cli.File)                   // show the number that each lamp answers to
+  | load(sketch: cli.File)                      // total the load on each feed and supply
+  | map(sketch: cli.File)                       // write each lamp's position, as CSV
+  | paint(sketch: cli.File, picture: cli.File)  // write a picture's colors in wiring order, as CSV
 
 Options is cli.Cli { command as "COMMAND" }
 
@@ -69,6 +72,12 @@ fn run(command: Command) {
     :map(file) => {
       (_, plan) = read_sketch(file)
       print(exports.position_map(plan.lamps()))
+    }
+    :paint(sketch_file, picture_file) => {
+      (_, plan) = read_sketch(sketch_file)
+      lamps = plan.lamps()
+      values = parse_file(picture_file, text => paint.values(picture.parse(text), plan.grid, lamps))
+      print(exports.color_values(lamps, values))
     }
   }
 }

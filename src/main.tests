@@ -87,6 +87,29 @@ test "a controller's name can't break the CSV" with scenarios {
   })
 }
 
+test "paint reverses a row whose strip runs backward" with scenarios {
+  with_wall(["C>oo+", "    |", "  oo<"], () => {
+    write_file("flag", "rg\nbw\n")
+    expect run_command("paint wall flag") == printed("""
+      controller,number,first,second,third
+      C,0,255,0,0
+      C,1,0,255,0
+      C,2,255,255,255
+      C,3,0,0,255
+      """)
+  })
+}
+
+test "a mistake in a picture names the picture's file" with scenarios {
+  with_wall(["Co"], () => {
+    write_file("flag", "color\npicture:\nr")
+    expect run_command("paint wall flag") == CommandResult {
+      exit_code: 1,
+      stderr: "lightstrip: flag:1:1: expected a line like 'color o ff8800'\n",
+    }
+  })
+}
+
 test "a wiring mistake prints its place, and no result" with scenarios {
   with_wall(["Coo<oo"], () => {
     expect run_command(each("numbers wall", "load wall", "map wall")) == CommandResult {

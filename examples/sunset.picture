@@ -1,0 +1,5 @@
+color o ff8800
+picture:
+    yyyy
+  oooooo
+rrrrmmbb
