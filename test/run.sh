@@ -23,6 +23,19 @@ examples=$(dirname "$0")/../examples
 expect_exit 0 "$PROGRAM" numbers "$examples/stairs.sketch"
 expect_text out '       13 12 11 10  9  8'
 
+expect_exit 0 "$PROGRAM" load "$examples/stairs.sketch"
+expect_text out 'A     10:20  0.720 A     12  C:2-13'
+
+expect_exit 0 "$PROGRAM" map "$examples/stairs.sketch"
+expect_text out 'C,17,7,0,8,18'
+
+expect_exit 0 "$PROGRAM" paint "$examples/stairs.sketch" "$examples/sunset.picture"
+expect_text out 'C,8,136,255,0'
+
+sed 's/~B/~-/' "$examples/stairs.sketch" > dark
+expect_exit 3 "$PROGRAM" load dark
+expect_text out 'UNPOWERED: 4 lamps, needing 0.240 A'
+
 sed 's/<A/>A/' "$examples/stairs.sketch" > backward
 expect_exit 1 "$PROGRAM" numbers backward
 expect_text err 'backward:10:19: the signal enters this strip against its arrow'

@@ -1,0 +1,25 @@
+#!/bin/sh
+# Runs each command on a wall of a million lamps: 1,000 rows that snake, with a feed on each.
+set -eu
+
+awk 'BEGIN {
+  print "lamp o 60mA GRB\nsupply A 60000A\ncontroller C\ndrawing:\nC"
+  for (i = 0; i < 1000; i++) strip = strip "o"
+  for (i = 0; i < 500; i++) printf ">%sA\n%1002s\nA%s<\n|\n", strip, "|", strip
+}' > wall
+awk 'BEGIN {
+  for (i = 0; i < 999; i++) row = row "b"
+  for (i = 0; i < 1000; i++) print "r" row
+}' > picture
+
+"$PROGRAM" numbers wall > out
+grep -q '^C  *1000000  0-999999$' out
+
+"$PROGRAM" load wall > out
+grep -q '^A  *60000.000 A  60000.000 A  0.000 A to spare$' out
+
+"$PROGRAM" map wall > out
+test "$(tail -n 1 out)" = C,999999,0,999,2004,2
+
+"$PROGRAM" paint wall picture > out
+test "$(tail -n 1 out)" = C,999999,0,255,0
