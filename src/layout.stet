@@ -28,6 +28,14 @@ spec fn is_numbered(pieces: [Piece], chain: Chain) -> Bool {
     and pieces[chain.route[0]].part == :controller(chain.controller)
     and chain.lamps.map(lamp => lamp.piece) == chain.route.filter(piece => is_lamp(pieces, piece))
     and every index, lamp in chain.lamps { lamp.number == chain.controller.first_number + index }
+    and every lamp in chain.lamps {
+      lamp.controller == chain.controller.name and is_as_drawn(pieces, lamp)
+    }
+}
+
+spec fn is_as_drawn(pieces: [Piece], lamp: Lamp) -> Bool {
+  lamp.piece < pieces.size
+    and pieces[lamp.piece] == Piece { place: lamp.place, part: :lamp(lamp.kind) }
 }
 
 spec fn is_lamp(pieces: [Piece], piece: Size) -> Bool {
