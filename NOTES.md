@@ -14,3 +14,14 @@ SPEC.md is a short brief, so the file formats and commands in README.md are our 
 4. Every lamp is charged to its nearest feed along connected power wiring. If no feed is connected to it, it's reported as unpowered.
 5. No load is lost or counted twice, and I'm told when a supply has more than it's rated for.
 6. Every lamp gets the color at its own position in the picture, and the values come out in wiring order.
+
+## Other rules
+- A sketch is refused if its signal loops, two controllers share a chain, a controller is drawn twice, an arrow points across its strip, or it has no lamps. Only the first mistake that's found is reported.
+- Arrows are optional. A chain may end in cable or an arrow, and a controller may have no lamps.
+- Chains are listed in the order that their controllers appear in the drawing, feeds likewise, and supplies in the order that they're declared.
+- What's declared needn't be drawn. A supply with no feeds is listed with no load.
+- A declared character is one column wide, isn't one that draws wiring, and is declared once. A tab inside a drawing is refused.
+- A rating is a whole number of microamps, and nothing is rounded. A load that equals its supply's rating isn't an overload, and no safety margin is added.
+- Only `load` looks at the power, so the other commands work on a sketch with no feeds.
+- A picture is never scaled or cropped. Its blank lines are skipped, a color where there's no lamp is ignored, and a lamp with no color is a mistake.
+- A picture may redeclare a standard color, and may write a color with a leading `#`.
