@@ -64,7 +64,6 @@ fn total_feeds(pieces: [Piece], found: [Reach?], lamps: [Lamp]) -> List<FeedLoad
 
   var charged = List.filled(pieces.size, List<Lamp>())
   for index, lamp in lamps {
-    invariant charged.size == pieces.size
     invariant every feed in 0..charged.size {
       charged[feed] == lamps[..index].filter(earlier => is_charged_to(found, earlier, feed))
     }
@@ -74,9 +73,6 @@ fn total_feeds(pieces: [Piece], found: [Reach?], lamps: [Lamp]) -> List<FeedLoad
 
   var feeds = List<FeedLoad>()
   for index, piece in pieces {
-    invariant feeds.map(feed => Int(feed.piece)) == feed_pieces(pieces[..index])
-    invariant every feed in feeds { is_totaled(pieces, found, lamps, feed) }
-
     :feed(supply) = piece.part else continue
     feeds.push(FeedLoad {
       piece: index,

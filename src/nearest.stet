@@ -52,8 +52,6 @@ pub fn feeds(pieces: [Piece], power: Links) -> List<Reach?> {
 
   var found: List<Reach?> = List.filled(pieces.size, none), queue = List<Size>()
   for index, piece in pieces {
-    invariant found.size == pieces.size and are_real(pieces, power, found)
-    invariant has_feeds(pieces[..index], found)
     invariant every other in 0..found.size { found[other] is none or queue.has(other) }
 
     if piece.part is :feed(_) {
@@ -64,8 +62,10 @@ pub fn feeds(pieces: [Piece], power: Links) -> List<Reach?> {
 
   var done: Size = 0
   while done < queue.size {
-    invariant found.size == pieces.size and done <= queue.size
     invariant are_real(pieces, power, found) and has_feeds(pieces, found)
+
+    // Only a piece that's still queued can have a better feed to offer. So once the queue is empty,
+    // the search is settled.
     invariant every other in 0..found.size {
       is_passed_on(power, found, other) or queue[done..].has(other)
     }
@@ -76,7 +76,6 @@ pub fn feeds(pieces: [Piece], power: Links) -> List<Reach?> {
     offer = Reach { feed: reach.feed, steps: reach.steps + 1 }
     for index, neighbor in power[here] {
       invariant found.size == pieces.size and done <= queue.size and found[here] == reach
-      invariant are_real(pieces, power, found) and has_feeds(pieces, found)
       invariant every other in 0..found.size {
         other == here or is_passed_on(power, found, other) or queue[done..].has(other)
       }

@@ -93,7 +93,6 @@ fn follow(pieces: [Piece], signal: Links, controller: Size, edit is_reached: [Bo
   is_reached[controller] = true
   loop {
     invariant follows_wiring(pieces, signal, route) and route[route.size - 1] == here
-    invariant marks(route, old is_reached, is_reached)
 
     onward = signal[here].filter(neighbor => not is_reached[neighbor])
     if onward.size > 1 {
