@@ -2,7 +2,7 @@
 import ./grid { Grid, Position }
 import ./legend { Controller, LampType }
 import ./routes { Route }
-import ./sketch { Piece }
+import ./sketch { Piece, Sketch }
 import ./source { Place }
 import ./wiring
 
@@ -42,16 +42,17 @@ spec fn is_lamp(pieces: [Piece], piece: Size) -> Bool {
   piece < pieces.size and pieces[piece].part is :lamp(_)
 }
 
-pub fn Layout.of(pieces: [Piece]) -> Layout {
+pub fn Layout.of(drawn: Sketch) -> Layout {
   claim if succeeds {
-    every chain in result.chains { is_numbered(pieces, chain) }
+    every chain in result.chains { is_numbered(drawn.pieces, chain) }
   }
 
   claim if succeeds {
     result.chains.map(chain => chain.route)
-      == routes.follow_all(pieces, wiring.links(pieces, :signal))
+      == routes.follow_all(drawn.pieces, wiring.links(drawn.pieces, :signal))
   }
 
+  pieces = drawn.pieces
   lamp_grid = Grid.around(pieces.filter(piece => piece.part is :lamp(_)).map(piece => piece.place))
   followed = routes.follow_all(pieces, wiring.links(pieces, :signal))
   Layout { chains: followed.map(route => number_lamps(pieces, route, lamp_grid)), grid: lamp_grid }

@@ -3,7 +3,7 @@ import ./helpers { sketch_of }
 // Lists each lamp's controller, number and position.
 fn numbered(rows: [Str]) -> Text {
   var lamps = List<Text>()
-  for chain in Layout.of(sketch.parse(sketch_of(rows)).pieces).chains {
+  for chain in Layout.of(sketch.parse(sketch_of(rows))).chains {
     for lamp in chain.lamps {
       lamps.push("{chain.controller.name}{lamp.number}@{lamp.position.x},{lamp.position.y}")
     }

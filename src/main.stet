@@ -43,7 +43,7 @@ fn parse_file<T: Owned>(file: cli.File, parse: fn(Str) -> T fails Mistake) -> T 
 fn read_sketch(file: cli.File) -> (Sketch, Layout) {
   parse_file(file, text => {
     drawn = sketch.parse(text)
-    plan = Layout.of(drawn.pieces)
+    plan = Layout.of(drawn)
     (drawn, plan)
   })
 }

@@ -115,7 +115,7 @@ test "the map has the lamps in the order that they were laid" (moves: List<Move>
     expected.add("D,{100 + index},{x},{y},{row + 11},{column + 1}\n")
   }
 
-  expect exports.position_map(Layout.of(sketch.parse(wall.drawn()).pieces).lamps()) == expected
+  expect exports.position_map(Layout.of(sketch.parse(wall.drawn())).lamps()) == expected
 }
 
 test "each feed has the lamps that are nearest to it" (moves: List<Move>) {
@@ -128,7 +128,7 @@ test "each feed has the lamps that are nearest to it" (moves: List<Move>) {
   }
 
   drawn = sketch.parse(wall.drawn())
-  totals = Loads.of(drawn, Layout.of(drawn.pieces).lamps())
+  totals = Loads.of(drawn, Layout.of(drawn).lamps())
   expect totals.unpowered.map(lamp => lamp.number) == (numbers.get(none) else [])
   expect totals.feeds.size == wall.feeds.size
   for index, feed in wall.feeds.sorted() {
@@ -141,7 +141,7 @@ test "turning any one arrow around is refused at that arrow" (moves: List<Move>,
   var wall = wall_of(moves)
   (cell, heading) = wall.arrows[Int(choice) % wall.arrows.size]
   wall.symbols[cell] = heading.backward
-  expect refusal(() => Layout.of(sketch.parse(wall.drawn()).pieces))
+  expect refusal(() => Layout.of(sketch.parse(wall.drawn())))
     == "{cell.0 + 11}:{cell.1 + 1}: the signal enters this strip against its arrow"
 }
 
@@ -159,7 +159,7 @@ test "a damaged sketch is refused, or has all its lamps" (
 
   text = symbols.map(symbol => "{symbol}").join("")
   drawn = sketch.parse(text) catch _ { return }
-  plan = Layout.of(drawn.pieces) catch _ { return }
+  plan = Layout.of(drawn) catch _ { return }
   totals = Loads.of(drawn, plan.lamps())
   image = picture.parse("{"r".repeat(plan.grid.width())}\n".repeat(plan.grid.height()))
   lamp_count = drawn.pieces.count(piece => piece.part is :lamp(_))

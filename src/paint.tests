@@ -2,7 +2,7 @@ import ./helpers { refusal, sketch_of }
 import ./sketch
 
 fn painted(rows: [Str], image: Str) -> List<Channels> {
-  plan = layout.Layout.of(sketch.parse(sketch_of(rows)).pieces)
+  plan = layout.Layout.of(sketch.parse(sketch_of(rows)))
   values(picture.parse(image), plan.grid, plan.lamps())
 }
 

@@ -5,27 +5,64 @@ import ./source { Mistake, Place }
 pub data Piece { place: Place, part: Part }
 
 // The pieces are in reading order, and other modules name a piece by its index.
-pub data Sketch { supplies: List<Supply>, pieces: List<Piece> }
+pub type Sketch { pub readonly supplies: List<Supply>, pub readonly pieces: List<Piece> }
+  claim are_apart(@pieces)
+
+// Two pieces share a place only if they're the cables of a crossing.
+pub spec fn are_apart(pieces: [Piece]) -> Bool {
+  every later in 0..pieces.size {
+    every earlier in 0..later {
+      pieces[earlier].place != pieces[later].place
+        or is_crossing(pieces[earlier].part, pieces[later].part)
+    }
+  }
+}
+
+spec fn is_crossing(first: Part, second: Part) -> Bool {
+  first is :wire(:horizontal, _) and second is :wire(:vertical, _)
+}
 
 pub fn parse(text: Str) -> Sketch {
   lines = text.lines()
   heading = source.find_heading(lines, "drawing:")
     else fail Mistake { message: "expected a line that says 'drawing:', above the drawing" }
   symbols = legend.parse(lines[..heading])
-  var pieces = List<Piece>()
-  for index in heading + 1..lines.size {
-    for offset, symbol in lines[index].trim_end().char_list() {
-      place = Place { line: index + 1, column: offset + 1 }
-      for part in parts_at(symbols, symbol, place) { pieces.push(Piece { place, part }) }
-    }
-  }
-
+  pieces = parse_drawing(lines, heading + 1, symbols)
   if not pieces.any(piece => piece.part is :lamp(_)) {
     fail Mistake { message: "the drawing has no lamps" }
   }
 
   check_controllers(pieces)
   Sketch { supplies: symbols.supplies(), pieces }
+}
+
+fn parse_drawing(lines: [Str], first_row: Size, symbols: Legend) -> List<Piece> {
+  claim if succeeds { are_apart(result) }
+
+  var pieces = List<Piece>()
+  for index in first_row..lines.size {
+    invariant are_apart(pieces)
+    invariant every piece in pieces { piece.place.line <= index }
+
+    for offset, symbol in lines[index].trim_end().char_list() {
+      invariant are_apart(pieces)
+      invariant every piece in pieces {
+        piece.place.line <= index
+          or (piece.place.line == index + 1 and piece.place.column <= offset)
+      }
+
+      place = Place { line: index + 1, column: offset + 1 }
+      spec before = pieces
+      parts = parts_at(symbols, symbol, place)
+      for added, part in parts {
+        invariant pieces == before + parts[..added].map(each => Piece { place, part: each })
+
+        pieces.push(Piece { place, part })
+      }
+    }
+  }
+
+  pieces
 }
 
 // Two chains with one name would have lamps that nothing tells apart.
@@ -42,6 +79,10 @@ fn check_controllers(pieces: [Piece]) {
 }
 
 fn parts_at(symbols: Legend, symbol: Char, place: Place) -> List<Part> {
+  claim if succeeds {
+    result.size <= 1 or (result.size == 2 and is_crossing(result[0], result[1]))
+  }
+
   if symbol == '\t' {
     fail Mistake { place, message: "a tab has no fixed width, so use spaces" }
   }

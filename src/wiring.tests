@@ -41,3 +41,25 @@ test "signal wire and controllers carry no power" {
   expect joins(["Co~", " !"], :signal) == "0-1 1-2 1-3"
   expect joins(["Co~", " !"], :power) == ""
 }
+
+// These are README.md's table of characters.
+const connect_across = "oAC+><^v#-=~"
+const connect_down = "oAC+><^v#|:!"
+const carry_signal = "oAC+><^v#-|~!"
+const carry_power = "oA+><^v#-|=:"
+
+test "every two characters are joined just when the table says so" {
+  symbols = " oAC+><^v#-|=:~!".char_list()
+  (gap, connecting) = each(("", connect_across), ("\n", connect_down))
+  (circuit, carrying) = each((Circuit.signal, carry_signal), (Circuit.power, carry_power))
+  for first in symbols {
+    for second in symbols {
+      // A controller can't be drawn twice, and a sketch needs a lamp.
+      rows = ["{first}{gap}{if second == 'C' { 'D' } else { second }}\n\no"[..]]
+      is_joined = [first, second].all(
+        symbol => connecting.contains("{symbol}") and carrying.contains("{symbol}")
+      )
+      expect joins(rows, circuit).words().count() == Int(is_joined)
+    }
+  }
+}
