@@ -47,9 +47,13 @@ pub fn Layout.of(drawn: Sketch) -> Layout {
     every chain in result.chains { is_numbered(drawn.pieces, chain) }
   }
 
+  // A sketch is accepted just when it's wired correctly.
   claim if succeeds {
-    result.chains.map(chain => chain.route)
-      == routes.follow_all(drawn.pieces, wiring.links(drawn.pieces, :signal))
+    routes.are_chains(drawn.pieces, result.chains.map(chain => chain.route))
+  }
+
+  claim every chains: List<Route> {
+    if routes.are_chains(drawn.pieces, chains) { succeeds }
   }
 
   pieces = drawn.pieces

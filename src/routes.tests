@@ -42,6 +42,13 @@ test "a fork or a loop is refused where the signal splits" {
   expect refusal(["Cooo", " o o", " ooo"]) == "11:2: {fork_message}"
 }
 
+test "a mistake past the last lamp is still refused" {
+  expect refusal(["C-ooo<"]) == "11:6: the signal enters this strip against its arrow"
+  expect refusal(["Co-+-", "   |"]) == "11:4: {fork_message}"
+  expect refusal(["Co--D"]) == "11:5: another controller's signal runs into this one"
+  expect refusal(["Co D-<"]) == "11:6: the signal enters this strip against its arrow"
+}
+
 test "a branch of power wire is no fork" {
   expect followed(["Coo", " :", " A"]) == "11:1 11:2 11:3"
 }
