@@ -18,7 +18,24 @@ pub data Lamp {
 // The lamps are in wiring order.
 pub data Chain { controller: Controller, route: Route, lamps: List<Lamp> }
 
-pub data Layout { chains: List<Chain>, grid: Grid }
+pub type Layout {
+  pub readonly chains: List<Chain>,
+  pub readonly grid: Grid,
+  pub readonly pieces: ProofOnly<List<Piece>>,
+}
+  claim routes.are_chains(@pieces, @chains.map(chain => chain.route))
+  claim every chain in @chains {
+    is_numbered(@pieces, chain) and are_placed(@grid, chain.lamps)
+  }
+  claim @grid.is_around(lamp_places(@pieces))
+
+pub spec fn are_placed(lamp_grid: Grid, lamps: [Lamp]) -> Bool {
+  every lamp in lamps { lamp_grid.locates(lamp.place, lamp.position) }
+}
+
+spec fn lamp_places(pieces: [Piece]) -> [Place] {
+  pieces.filter(piece => piece.part is :lamp(_)).map(piece => piece.place)
+}
 
 // The chain has just the lamps on its route, in that order, and they count up from its controller's
 // first number.
@@ -43,15 +60,9 @@ spec fn is_lamp(pieces: [Piece], piece: Size) -> Bool {
 }
 
 pub fn Layout.of(drawn: Sketch) -> Layout {
-  claim if succeeds {
-    every chain in result.chains { is_numbered(drawn.pieces, chain) }
-  }
+  claim if succeeds { result.pieces == drawn.pieces }
 
-  // A sketch is accepted just when it's wired correctly.
-  claim if succeeds {
-    routes.are_chains(drawn.pieces, result.chains.map(chain => chain.route))
-  }
-
+  // A sketch that's wired correctly is accepted.
   claim every chains: List<Route> {
     if routes.are_chains(drawn.pieces, chains) { succeeds }
   }
@@ -59,14 +70,18 @@ pub fn Layout.of(drawn: Sketch) -> Layout {
   pieces = drawn.pieces
   lamp_grid = Grid.around(pieces.filter(piece => piece.part is :lamp(_)).map(piece => piece.place))
   followed = routes.follow_all(pieces, wiring.links(pieces, :signal))
-  Layout { chains: followed.map(route => number_lamps(pieces, route, lamp_grid)), grid: lamp_grid }
+  chains = followed.map(route => number_lamps(pieces, route, lamp_grid))
+  Layout { chains, grid: lamp_grid, pieces: proof_only(pieces) }
 }
 
 // Lists all the lamps in wiring order, one chain after another.
 pub fn Layout.lamps(self) -> List<Lamp> { @chains.flat_map(chain => chain.lamps) }
 
 fn number_lamps(pieces: [Piece], route: Route, lamp_grid: Grid) -> Chain {
+  proved require lamp_grid.is_around(lamp_places(pieces))
+
   claim is_numbered(pieces, result) and result.route == route
+  claim are_placed(lamp_grid, result.lamps)
 
   :controller(controller) = pieces[route[0]].part else panic("a route starts at its controller")
   var lamps = List<Lamp>()
