@@ -1,4 +1,6 @@
 // Gives every lamp its number and its position.
+part proofs/layout
+
 import ./grid { Grid, Position }
 import ./legend { Controller, LampType }
 import ./routes { Route }
@@ -23,6 +25,7 @@ pub type Layout {
   pub readonly grid: Grid,
   pub readonly pieces: ProofOnly<List<Piece>>,
 }
+  claim sketch.are_apart(@pieces) and sketch.has_each_controller_once(@pieces)
   claim routes.are_chains(@pieces, @chains.map(chain => chain.route))
   claim every chain in @chains {
     is_numbered(@pieces, chain) and are_placed(@grid, chain.lamps)
@@ -75,7 +78,34 @@ pub fn Layout.of(drawn: Sketch) -> Layout {
 }
 
 // Lists all the lamps in wiring order, one chain after another.
-pub fn Layout.lamps(self) -> List<Lamp> { @chains.flat_map(chain => chain.lamps) }
+pub fn Layout.lamps(self) -> List<Lamp> {
+  claim result == lamps_of(@chains)
+  claim are_all_lamps(@pieces, result)
+  claim are_placed(@grid, result)
+
+  // No two lamps answer to the same number, or would be given the same spot in a picture.
+  claim every later in 0..result.size {
+    every earlier in 0..later { are_distinct(result[earlier], result[later]) }
+  }
+
+  proof lists_each_once(@pieces, @chains)
+  proof none_clash(self)
+  @chains.flat_map(chain => chain.lamps)
+}
+
+spec fn lamps_of(chains: [Chain]) -> [Lamp] { chains.flat_map(chain => chain.lamps) }
+
+// These are the lamps that were drawn, once each.
+pub spec fn are_all_lamps(pieces: [Piece], lamps: [Lamp]) -> Bool {
+  (every lamp in lamps { is_as_drawn(pieces, lamp) }) and every index, piece in pieces {
+    lamps.count(lamp => lamp.piece == index) == Int(piece.part is :lamp(_))
+  }
+}
+
+spec fn are_distinct(one: Lamp, other: Lamp) -> Bool {
+  one.position != other.position
+    and (one.controller != other.controller or one.number != other.number)
+}
 
 fn number_lamps(pieces: [Piece], route: Route, lamp_grid: Grid) -> Chain {
   proved require lamp_grid.is_around(lamp_places(pieces))

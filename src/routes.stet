@@ -18,6 +18,18 @@ pub spec fn are_chains(pieces: [Piece], routes: [Route]) -> Bool {
     }
 }
 
+// No controller has two chains, and the chains are in reading order.
+pub proof fn starts_rise(pieces: [Piece], routes: [Route]) {
+  require are_chains(pieces, routes)
+
+  claim every later in 0..routes.size {
+    every earlier in 0..later { routes[earlier][0] < routes[later][0] }
+  }
+
+  controllers_rise(pieces, pieces.size)
+  prove every index, route in routes { route[0] == controller_pieces(pieces, pieces.size)[index] }
+}
+
 spec fn start_of(route: [Size]) -> Int {
   if route.size > 0 { route[0] } else { -1 }
 }

@@ -7,6 +7,7 @@ pub data Piece { place: Place, part: Part }
 // The pieces are in reading order, and other modules name a piece by its index.
 pub type Sketch { pub readonly supplies: List<Supply>, pub readonly pieces: List<Piece> }
   claim are_apart(@pieces)
+  claim has_each_controller_once(@pieces)
 
 // Two pieces share a place only if they're the cables of a crossing.
 pub spec fn are_apart(pieces: [Piece]) -> Bool {
@@ -20,6 +21,16 @@ pub spec fn are_apart(pieces: [Piece]) -> Bool {
 
 spec fn is_crossing(first: Part, second: Part) -> Bool {
   first is :wire(:horizontal, _) and second is :wire(:vertical, _)
+}
+
+pub spec fn has_each_controller_once(pieces: [Piece]) -> Bool {
+  every later in 0..pieces.size {
+    every earlier in 0..later {
+      if pieces[earlier].part is :controller(one) and pieces[later].part is :controller(other) {
+        one.name != other.name
+      }
+    }
+  }
 }
 
 pub fn parse(text: Str) -> Sketch {
@@ -67,8 +78,15 @@ fn parse_drawing(lines: [Str], first_row: Size, symbols: Legend) -> List<Piece> 
 
 // Two chains with one name would have lamps that nothing tells apart.
 fn check_controllers(pieces: [Piece]) {
+  claim if succeeds { has_each_controller_once(pieces) }
+
   var drawn = Set<Char>()
-  for piece in pieces {
+  for index, piece in pieces {
+    invariant has_each_controller_once(pieces[..index])
+    invariant every earlier in pieces[..index] {
+      if earlier.part is :controller(seen) { drawn.has(seen.name) }
+    }
+
     :controller(controller) = piece.part else continue
     if drawn.has(controller.name) {
       fail Mistake { place: piece.place, message: "controller {controller.name} is drawn twice" }

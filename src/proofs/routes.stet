@@ -147,3 +147,14 @@ proof fn controllers_grow(pieces: [Piece], end: Int, later_end: Int) {
 
   if end < later_end { controllers_grow(pieces, end, later_end - 1) }
 }
+
+proof fn controllers_rise(pieces: [Piece], end: Int) {
+  require end >= 0
+
+  spec found = controller_pieces(pieces, end)
+  claim every later in 0..found.size {
+    found[later] < end and every earlier in 0..later { found[earlier] < found[later] }
+  }
+
+  if end > 0 { controllers_rise(pieces, end - 1) }
+}
