@@ -21,6 +21,22 @@ pub type Part =
   | controller(Controller)
 
 pub type Legend { declared: Map<Char, Part> }
+  claim are_named_by_symbol(@declared)
+
+spec fn are_named_by_symbol(declared: Map<Char, Part>) -> Bool {
+  every symbol, part in declared {
+    if part is :feed(supply) { supply.name == symbol }
+  }
+}
+
+pub spec fn Legend.declares(self, supply: Supply) -> Bool {
+  @declared.get(supply.name) is some(:feed(declared)) and declared == supply
+}
+
+// The list has this supply, and no other by its name.
+pub spec fn is_listed_once(supplies: [Supply], supply: Supply) -> Bool {
+  supplies.has(supply) and supplies.count(listed => listed.name == supply.name) == 1
+}
 
 fn wiring_parts(symbol: Char) -> List<Part>? {
   match symbol {
@@ -49,6 +65,10 @@ pub fn Legend.parts(self, symbol: Char) -> List<Part>? {
 
 // Lists the supplies in the order that they were declared.
 pub fn Legend.supplies(self) -> List<Supply> {
+  claim every supply: Supply {
+    if @declares(supply) { is_listed_once(result, supply) }
+  }
+
   @declared.filter_map((_, part) => if part is :feed(supply) { supply } else { none })
 }
 

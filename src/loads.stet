@@ -1,4 +1,6 @@
 // Charges each lamp to its nearest feed, and totals the load on each feed and each supply.
+part proofs/loads
+
 import ./layout { Lamp }
 import ./legend { Supply }
 import ./nearest { Reach }
@@ -36,8 +38,13 @@ spec fn feed_pieces(pieces: [Piece]) -> [Int] {
   if last.part is :feed(_) { earlier + [pieces.size - 1] } else { earlier }
 }
 
+spec fn draw_of(piece: Piece) -> Int {
+  if piece.part is :lamp(kind) { kind.rating } else { 0 }
+}
+
 pub fn Loads.of(drawn: Sketch, lamps: [Lamp]) -> Loads {
   require lamps.all(lamp => lamp.piece < drawn.pieces.size)
+  proved require layout.are_all_lamps(drawn.pieces, lamps)
 
   claim result.nearest.size == drawn.pieces.size
   claim nearest.are_real(drawn.pieces, wiring.links(drawn.pieces, :power), result.nearest)
@@ -51,10 +58,21 @@ pub fn Loads.of(drawn: Sketch, lamps: [Lamp]) -> Loads {
       == result.feeds.filter(feed => feed.supply == load.supply.name).sum(feed => feed.microamps)
   }
 
+  claim every feed in result.feeds {
+    result.supplies.count(load => load.supply.name == feed.supply) == 1
+  }
+
+  // No load is lost or counted twice.
+  claim result.supplies.sum(load => load.microamps) + result.unpowered.sum(lamp => lamp.kind.rating)
+    == drawn.pieces.sum(piece => draw_of(piece))
+
   found = nearest.feeds(drawn.pieces, wiring.links(drawn.pieces, :power))
   feeds = total_feeds(drawn.pieces, found, lamps)
   supplies = drawn.supplies.map(supply => total_supply(supply, feeds))
   unpowered = lamps.filter(lamp => found[lamp.piece] is none)
+  proof lamps_add_up(drawn.pieces, lamps)
+  proof feeds_add_up(drawn.pieces, found, lamps, feeds)
+  proof supplies_add_up(drawn, feeds, supplies)
   Loads { nearest: found, feeds, supplies, unpowered }
 }
 

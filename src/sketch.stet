@@ -8,6 +8,9 @@ pub data Piece { place: Place, part: Part }
 pub type Sketch { pub readonly supplies: List<Supply>, pub readonly pieces: List<Piece> }
   claim are_apart(@pieces)
   claim has_each_controller_once(@pieces)
+  claim every piece in @pieces {
+    if piece.part is :feed(supply) { legend.is_listed_once(@supplies, supply) }
+  }
 
 // Two pieces share a place only if they're the cables of a crossing.
 pub spec fn are_apart(pieces: [Piece]) -> Bool {
@@ -49,6 +52,11 @@ pub fn parse(text: Str) -> Sketch {
 
 fn parse_drawing(lines: [Str], first_row: Size, symbols: Legend) -> List<Piece> {
   claim if succeeds { are_apart(result) }
+  claim if succeeds {
+    every piece in result {
+      if piece.part is :feed(supply) { symbols.declares(supply) }
+    }
+  }
 
   var pieces = List<Piece>()
   for index in first_row..lines.size {
@@ -99,6 +107,12 @@ fn check_controllers(pieces: [Piece]) {
 fn parts_at(symbols: Legend, symbol: Char, place: Place) -> List<Part> {
   claim if succeeds {
     result.size <= 1 or (result.size == 2 and is_crossing(result[0], result[1]))
+  }
+
+  claim if succeeds {
+    every part in result {
+      if part is :feed(supply) { symbols.declares(supply) }
+    }
   }
 
   if symbol == '\t' {
