@@ -9,20 +9,34 @@ pub type Channels = [u8; 3]
 
 // The values are those of the color at the lamp's position, in the order that its letters spell.
 spec fn shows(image: Picture, lamp: Lamp, values: Channels) -> Bool {
-  lamp.position.y < image.rows.size
-    and lamp.position.x < image.rows[lamp.position.y].size
-    and image.rows[lamp.position.y][lamp.position.x] is some(color)
-    and every index in 0..3 {
-      values[index] == value_named(color, lamp.kind.order.name[index])
-    }
+  color_for(image, lamp) is some(color) and every index in 0..3 {
+    values[index] == value_named(color, lamp.kind.order.name[index])
+  }
+}
+
+spec fn color_for(image: Picture, lamp: Lamp) -> Color? {
+  (x, y) = (lamp.position.x, lamp.position.y)
+  if y < image.rows.size and x < image.rows[y].size { image.rows[y][x] } else { none }
 }
 
 spec fn value_named(color: Color, letter: u8) -> u8 {
   if letter == 'r' { color.red } else if letter == 'g' { color.green } else { color.blue }
 }
 
+// The picture has the grid's size, and a color for every lamp.
+spec fn fits(image: Picture, lamp_grid: Grid, lamps: [Lamp]) -> Bool {
+  image.rows.size == lamp_grid.height()
+    and (every row in image.rows { row.size <= lamp_grid.width() })
+    and (lamp_grid.width() == 0 or any row in image.rows { row.size == lamp_grid.width() })
+    and every lamp in lamps { color_for(image, lamp) is not none }
+}
+
 // Returns the values for each of `lamps`, in the same order.
 pub fn values(image: Picture, lamp_grid: Grid, lamps: [Lamp]) -> List<Channels> {
+  proved require layout.are_placed(lamp_grid, lamps)
+
+  claim never panics
+  claim succeeds == fits(image, lamp_grid, lamps)
   claim if succeeds {
     result.size == lamps.size and every index, lamp in lamps { shows(image, lamp, result[index]) }
   }
