@@ -55,6 +55,23 @@ fn print(output: Str) {
 }
 
 fn run(command: Command) {
+  // Nothing is printed for a sketch or a picture that's refused.
+  claim before print(_) { Layout.of returned _ }
+  claim if picture.parse failed _ or paint.values failed _ { print never called }
+
+  // Each step is given what the proved step before it returned.
+  claim before reports.load(totals) { last Loads.of returned found and totals == found }
+  claim before exports.position_map(lamps) { last Layout.lamps returned listed and lamps == listed }
+  claim before paint.values(_, _, lamps) { last Layout.lamps returned listed and lamps == listed }
+  claim before exports.color_values(lamps, values) {
+    last paint.values(_, _, listed) returned painted and lamps == listed and values == painted
+  }
+
+  // An unpowered lamp or an overloaded supply never ends in success.
+  claim if succeeds {
+    every Loads.of(_, _) returned totals { totals.is_sound() }
+  }
+
   match command {
     :numbers(file) => {
       (_, plan) = read_sketch(file)
