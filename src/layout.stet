@@ -70,6 +70,9 @@ pub fn Layout.of(drawn: Sketch) -> Layout {
     if routes.are_chains(drawn.pieces, chains) { succeeds }
   }
 
+  // A step from a place could only overflow in a file of 2^63 characters.
+  claim never panics except [Place.toward]
+
   pieces = drawn.pieces
   lamp_grid = Grid.around(pieces.filter(piece => piece.part is :lamp(_)).map(piece => piece.place))
   followed = routes.follow_all(pieces, wiring.links(pieces, :signal))

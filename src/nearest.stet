@@ -49,6 +49,7 @@ pub fn feeds(pieces: [Piece], power: Links) -> List<Reach?> {
   claim result.size == pieces.size
   claim are_real(pieces, power, result)
   claim are_best(pieces, power, result)
+  claim terminates
 
   var found: List<Reach?> = List.filled(pieces.size, none), queue = List<Size>()
   for index, piece in pieces {
@@ -62,6 +63,7 @@ pub fn feeds(pieces: [Piece], power: Links) -> List<Reach?> {
 
   var done: Size = 0
   while done < queue.size {
+    decreases (unfound(found), total_steps(found), total_feeds(found), queue.size - done)
     invariant are_real(pieces, power, found) and has_feeds(pieces, found)
 
     // Only a piece that's still queued can have a better feed to offer. So once the queue is empty,
@@ -74,7 +76,10 @@ pub fn feeds(pieces: [Piece], power: Links) -> List<Reach?> {
     done += 1
     reach = found[here] else panic("a piece is queued once it has a feed")
     offer = Reach { feed: reach.feed, steps: reach.steps + 1 }
+    spec before = found
+    spec queued = queue.size
     for index, neighbor in power[here] {
+      invariant has_improved(before, found) or (found == before and queue.size == queued)
       invariant found.size == pieces.size and done <= queue.size and found[here] == reach
       invariant every other in 0..found.size {
         other == here or is_passed_on(power, found, other) or queue[done..].has(other)
@@ -96,6 +101,16 @@ pub fn feeds(pieces: [Piece], power: Links) -> List<Reach?> {
   proof settled_is_best(pieces, power, found)
   found
 }
+
+// The search ends, since a piece is only queued when it gets a first, nearer or earlier feed.
+spec fn has_improved(before: [Reach?], after: [Reach?]) -> Bool {
+  (unfound(after), total_steps(after), total_feeds(after))
+    < (unfound(before), total_steps(before), total_feeds(before))
+}
+
+spec fn unfound(found: [Reach?]) -> Int { found.count(reach => reach is none) }
+spec fn total_steps(found: [Reach?]) -> Int { found.sum(reach => reach?.steps else 0) }
+spec fn total_feeds(found: [Reach?]) -> Int { found.sum(reach => reach?.feed else 0) }
 
 // Each feed has found itself.
 spec fn has_feeds(pieces: [Piece], found: [Reach?]) -> Bool {
