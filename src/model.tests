@@ -1,5 +1,6 @@
-// Lays a random strip as an installer would, draws it, and checks that the program reads the
+// Lays random strips as an installer would, draws them, and checks that the program reads the
 // drawing back as what was laid. The model never looks at the drawing.
+import random
 import ./exports
 import ./helpers { refusal, sketch_of }
 import ./layout { Layout }
@@ -22,66 +23,112 @@ table Fitting | symbol: Char | microamps: Int {
   feed_a      | 'A'          | 0
   feed_b      | 'B'          | 0
   joint       | '+'          | 0
+  crossing    | '#'          | 0
 }
 
-type Cable = plain | arrow | signal_only
+// A lamp that's laid in place of cable touches the fittings on both sides of it.
+type Cable = plain | arrow | signal_only | lamp
 
 // Lays one length of cable, with a fitting at its end. If there's a fitting there already, it lays
-// a power wire to that one, and stays where it is.
+// a power wire to that one, and stays where it is. But it goes straight over a crossing.
 data Move { heading: Heading, cable: Cable, fitting: Fitting }
+
+// Controller D's strip starts in the middle of the wall, and C's in a free spot beside that strip.
+data Job { first: List<Move>, second: List<Move>?, spot: u8 }
 
 // A row and a column, so that cells sort in reading order.
 type Cell = (Int, Int)
 
+// A crossing has two nodes, and any other cell has one.
+data Node { cell: Cell, is_underpass: Bool = false }
+
+data Laid { cell: Cell, fitting: Fitting, controller: Char, number: Int }
+
 const wall_size = 13
-const start: Cell = (6, 6)
 
 data Wall {
-  symbols: Map<Cell, Char>,
-  lamps: List<(Cell, Int)> = [],
+  symbols: Map<Cell, Char> = Map(),
+  nodes: Set<Node> = Set(),
+  strips: List<(Cell, List<Laid>)> = [],
   feeds: List<Cell> = [],
-  power: List<(Cell, Cell)> = [],
+  power: List<(Node, Node)> = [],
   arrows: List<(Cell, Heading)> = [],
 }
 
-fn lay(moves: [Move]) -> Wall {
-  var wall = Wall { symbols: Map.of_pairs([(start, 'D')]) }, here = start
+fn Heading.from(self, cell: Cell, steps: Int) -> Cell {
+  (cell.0 + steps * @down, cell.1 + steps * @across)
+}
+
+fn is_on_wall(cell: Cell) -> Bool { 0 <= cell.0 < wall_size and 0 <= cell.1 < wall_size }
+
+fn Wall.lay_strip(edit self, controller: Char, first_number: Int, start: Cell, moves: [Move]) {
+  @symbols[start] = controller
+  var here = Node { cell: start }, heading = Heading.east, fitted = List<(Cell, Fitting)>()
+  @nodes.add(here)
   for move in moves {
-    heading = move.heading
-    between = (here.0 + heading.down, here.1 + heading.across)
-    next = (between.0 + heading.down, between.1 + heading.across)
-    if wall.symbols.has(between) or not (0 <= next.0 < wall_size and 0 <= next.1 < wall_size) {
-      continue
-    }
+    if @symbols[here.cell] != '#' { heading = move.heading }
+    (between, end) = (heading.from(here.cell, 1), heading.from(here.cell, 2))
+    if @symbols.has(between) or not is_on_wall(end) { continue }
 
     is_level = heading.down == 0
-    if wall.symbols.has(next) {
-      wall.symbols[between] = if is_level { '=' } else { ':' }
-      if next != start { wall.power.push((here, next)) }
+    is_free = not @symbols.has(end)
+    if is_free { @symbols[end] = move.fitting.symbol }
+    next = Node { cell: end, is_underpass: @symbols[end] == '#' and not is_level }
+    if @nodes.has(next) {
+      @symbols[between] = if is_level { '=' } else { ':' }
+      @wire_power(between, [here, next])
       continue
     }
 
-    wall.symbols[next] = move.fitting.symbol
-    wall.symbols[between] = match move.cable {
+    @symbols[between] = match move.cable {
       :plain => if is_level { '-' } else { '|' }
       :signal_only => if is_level { '~' } else { '!' }
       :arrow => heading.arrow
+      :lamp => 'o'
     }
 
-    if move.cable is :arrow { wall.arrows.push((between, heading)) }
-    if move.cable is not :signal_only and here != start { wall.power.push((here, next)) }
-    if move.fitting is :feed_a | :feed_b { wall.feeds.push(next) }
-    if move.fitting is :large_lamp | :small_lamp { wall.lamps.push((next, move.fitting.microamps)) }
+    if move.cable is :arrow { @arrows.push((between, heading)) }
+    if move.cable is not :signal_only { @wire_power(between, [here, next]) }
+    if move.cable is :lamp { fitted.push((between, :large_lamp)) }
+    if is_free { fitted.push((end, move.fitting)) }
+    @nodes.add(next)
     here = next
+  }
+
+  var lamps = List<Laid>()
+  for (cell, fitting) in fitted {
+    if fitting is :feed_a | :feed_b { @feeds.push(cell) }
+    if fitting is :large_lamp | :small_lamp {
+      lamps.push(Laid { cell, fitting, controller, number: first_number + lamps.size })
+    }
+  }
+
+  @strips.push((start, lamps))
+}
+
+fn Wall.wire_power(edit self, cable: Cell, ends: [Node]) {
+  for end in ends {
+    if @symbols[end.cell] is not 'C' | 'D' { @power.push((Node { cell: cable }, end)) }
+  }
+}
+
+fn wall_of(job: Job) -> Wall {
+  // Every wall begins with a lamp, since a sketch has to have one.
+  opening: List<Move> = [Move { heading: :east, cable: :arrow, fitting: :large_lamp }]
+  var wall = Wall {}
+  wall.lay_strip('D', 100, (6, 6), opening + job.first)
+  spots = wall.nodes.keys()
+    .flat_map(node => Heading.all.map(heading => heading.from(node.cell, 2)))
+    .filter(cell => is_on_wall(cell) and not wall.symbols.has(cell))
+  if job.second is some(moves) and not spots.is_empty() {
+    wall.lay_strip('C', 0, spots[Int(job.spot) % spots.size], moves)
   }
 
   wall
 }
 
-// Every wall begins with a lamp, since a sketch has to have one.
-fn wall_of(moves: List<Move>) -> Wall {
-  first: List<Move> = [Move { heading: :east, cable: :arrow, fitting: :large_lamp }]
-  lay(first + moves)
+fn Wall.lamps(self) -> List<Laid> {
+  @strips.sorted_by(((start, _)) => start).flat_map(((_, lamps)) => lamps)
 }
 
 fn Wall.drawn(self) -> Text {
@@ -93,52 +140,94 @@ fn Wall.drawn(self) -> Text {
   sketch_of([rows.join("\n")])
 }
 
-fn Wall.nearest_feed(self, lamp: Cell) -> Cell? {
-  var within = Set.of([lamp])
-  for _ in 0..@power.size {
-    for (from, to) in @power.filter(((from, to)) => within.has(from) or within.has(to)) {
-      within.extend([from, to])
-    }
-
-    if @feeds.filter(feed => within.has(feed)).min() is some(feed) { return feed }
+fn Wall.nearest_feed(self, lamp: Laid) -> Cell? {
+  var within = Set.of([Node { cell: lamp.cell }])
+  loop {
+    outward = @power.filter(((from, to)) => within.has(from) != within.has(to))
+    if outward.is_empty() { return none }
+    for (from, to) in outward { within.extend([from, to]) }
+    if @feeds.filter(cell => within.has(Node { cell })).min() is some(feed) { return feed }
   }
-
-  none
 }
 
-test "the map has the lamps in the order that they were laid" (moves: List<Move>) {
-  wall = wall_of(moves)
+// Counts the columns to the left of a cell that have a lamp, and the rows above it.
+fn position_among(lamps: [Laid], cell: Cell) -> (Int, Int) {
+  x = Set.of(lamps.map(lamp => lamp.cell.1)).count(column => column < cell.1)
+  y = Set.of(lamps.map(lamp => lamp.cell.0)).count(row => row < cell.0)
+  (x, y)
+}
+
+fn check_map(wall: Wall) {
+  lamps = wall.lamps()
   var expected = "controller,number,x,y,line,column\n"
-  for index, ((row, column), _) in wall.lamps {
-    x = Set.of(wall.lamps.map(((cell, _)) => cell.1)).count(other => other < column)
-    y = Set.of(wall.lamps.map(((cell, _)) => cell.0)).count(other => other < row)
-    expected.add("D,{100 + index},{x},{y},{row + 11},{column + 1}\n")
+  for lamp in lamps {
+    (x, y) = position_among(lamps, lamp.cell)
+    expected.add("{lamp.controller},{lamp.number},{x},{y},{lamp.cell.0 + 11},{lamp.cell.1 + 1}\n")
   }
 
   expect exports.position_map(Layout.of(sketch.parse(wall.drawn())).lamps()) == expected
 }
 
-test "each feed has the lamps that are nearest to it" (moves: List<Move>) {
-  wall = wall_of(moves)
-  var numbers = Map<Cell?, List<Int>>(), microamps = Map<Cell?, Int>()
-  for index, (lamp, rating) in wall.lamps {
+fn check_feeds(wall: Wall) {
+  var names = Map<Cell?, List<(Char, Int)>>(), microamps = Map<Cell?, Int>()
+  for lamp in wall.lamps() {
     feed = wall.nearest_feed(lamp)
-    numbers.get_or_insert(feed, []).push(100 + index)
-    microamps.get_or_insert(feed, 0) += rating
+    names.get_or_insert(feed, []).push((lamp.controller, lamp.number))
+    microamps.get_or_insert(feed, 0) += lamp.fitting.microamps
   }
 
   drawn = sketch.parse(wall.drawn())
   totals = Loads.of(drawn, Layout.of(drawn).lamps())
-  expect totals.unpowered.map(lamp => lamp.number) == (numbers.get(none) else [])
+  expect totals.unpowered.map(lamp => (lamp.controller, lamp.number)) == (names.get(none) else [])
   expect totals.feeds.size == wall.feeds.size
   for index, feed in wall.feeds.sorted() {
-    expect totals.feeds[index].lamps.map(lamp => lamp.number) == (numbers.get(feed) else [])
-    expect totals.feeds[index].microamps == (microamps.get(feed) else 0)
+    load = totals.feeds[index]
+    expect load.lamps.map(lamp => (lamp.controller, lamp.number)) == (names.get(feed) else [])
+    expect load.microamps == (microamps.get(feed) else 0)
   }
 }
 
-test "turning any one arrow around is refused at that arrow" (moves: List<Move>, choice: u8) {
-  var wall = wall_of(moves)
+test "the map has the lamps in the order that they were laid" (job: Job) { check_map(wall_of(job)) }
+test "each feed has the lamps that are nearest to it" (job: Job) { check_feeds(wall_of(job)) }
+
+// Generated jobs tend to be short, so their strips seldom meet. These are long.
+fn crowded_walls() -> List<Wall> {
+  var rng = random.new(1)
+  List.filled_by(60, _ => {
+    first = random_moves(edit rng)
+    second = random_moves(edit rng)
+    wall_of(Job { first, second, spot: u8(rng.below(256)) })
+  })
+}
+
+fn random_moves(edit rng: random.Rng) -> List<Move> {
+  List.filled_by(40, _ => Move {
+    heading: Heading.all[rng.below(Heading.all.size)],
+    cable: Cable.all[rng.below(Cable.all.size)],
+    fitting: Fitting.all[rng.below(Fitting.all.size)],
+  })
+}
+
+fn Wall.has_crossed_strips(self) -> Bool {
+  @nodes.any(node => node.is_underpass and @nodes.has(Node { cell: node.cell }))
+}
+
+test "the crowded walls have strips that cross, lamps that touch and two chains of lamps" {
+  walls = crowded_walls()
+  expect walls.count(wall => wall.has_crossed_strips()) >= 20
+  expect walls.count(wall => wall.drawn().contains("oo")) >= 20
+  expect walls.count(wall => wall.lamps().any(lamp => lamp.controller == 'C')) >= 20
+}
+
+test "crowded walls are read as they were laid" {
+  for wall in crowded_walls() {
+    check_map(wall)
+    check_feeds(wall)
+  }
+}
+
+test "turning any one arrow around is refused at that arrow" (job: Job, choice: u8) {
+  var wall = wall_of(job)
   (cell, heading) = wall.arrows[Int(choice) % wall.arrows.size]
   wall.symbols[cell] = heading.backward
   expect refusal(() => Layout.of(sketch.parse(wall.drawn())))
@@ -147,11 +236,8 @@ test "turning any one arrow around is refused at that arrow" (moves: List<Move>,
 
 const alphabet = " \n-|+#=:~!<>^vo*ABCD09."
 
-test "a damaged sketch is refused, or has all its lamps" (
-  moves: List<Move>,
-  slips: List<(u16, u8)>,
-) {
-  var symbols = wall_of(moves).drawn().char_list()
+test "a damaged sketch is refused, or has all its lamps" (job: Job, slips: List<(u16, u8)>) {
+  var symbols = wall_of(job).drawn().char_list()
   for (position, symbol) in slips.first_items(3) {
     symbols[symbols.size - 1 - Int(position) % symbols.size] =
       Char(alphabet[Int(symbol) % alphabet.size])
