@@ -1,10 +1,11 @@
 // Lays random strips as an installer would, draws them, and checks that the program reads the
 // drawing back as what was laid. The model never looks at the drawing.
 import random
-import ./exports
+import server/scenarios { CommandResult, run_command, write_file }
 import ./helpers { refusal, sketch_of }
 import ./layout { Layout }
 import ./loads { Loads }
+import ./main
 import ./paint
 import ./picture
 import ./reports
@@ -165,7 +166,7 @@ fn check_map(wall: Wall) {
     expected.add("{lamp.controller},{lamp.number},{x},{y},{lamp.cell.0 + 11},{lamp.cell.1 + 1}\n")
   }
 
-  expect exports.position_map(Layout.of(sketch.parse(wall.drawn())).lamps()) == expected
+  expect run_command("map wall") == CommandResult { stdout: expected }
 }
 
 fn check_feeds(wall: Wall) {
@@ -187,7 +188,121 @@ fn check_feeds(wall: Wall) {
   }
 }
 
-test "the map has the lamps in the order that they were laid" (job: Job) { check_map(wall_of(job)) }
+// Every position gets a color of its own, whose three values differ.
+fn check_paint(wall: Wall) {
+  lamps = wall.lamps()
+  (width, height) = position_among(lamps, (wall_size, wall_size))
+  var colors = "", rows = ""
+  for y in 0..height {
+    for x in 0..width {
+      symbol = Char.of(u32(0x100 + y * wall_size + x)) else panic("these are Latin letters")
+      colors.add("color {symbol} {x.hex(2)}{(100 + y).hex(2)}ff\n")
+      rows.push_char(symbol)
+    }
+
+    rows.add("\n")
+  }
+
+  var expected = "controller,number,first,second,third\n"
+  for lamp in lamps {
+    (x, y) = position_among(lamps, lamp.cell)
+    values = if lamp.fitting is :small_lamp { "{100 + y},{x},255" } else { "{x},{100 + y},255" }
+    expected.add("{lamp.controller},{lamp.number},{values}\n")
+  }
+
+  write_file("picture", "{colors}picture:\n{rows}")
+  expect run_command("paint wall picture") == CommandResult { stdout: expected }
+}
+
+fn check_numbers(wall: Wall) {
+  lamps = wall.lamps()
+  labels = lamps.map(lamp => if wall.strips.size > 1 {
+    "{lamp.controller}:{lamp.number}"
+  } else {
+    "{lamp.number}"
+  })
+
+  label_width = 1 + (labels.map(label => label.size).max() else 0)
+  (width, height) = position_among(lamps, (wall_size, wall_size))
+  var rows = List.filled(height, List.filled(width, " ".repeat(label_width)))
+  for index, lamp in lamps {
+    (x, y) = position_among(lamps, lamp.cell)
+    rows[y][x] = labels[index].pad_start(label_width)
+  }
+
+  var expected = "The grid is {width} wide and {height} high.\n"
+  for row in rows { expected.add("{row.join("").trim_end()}\n") }
+  printed = run_command("numbers wall")
+  expect printed.exit_code == 0
+  expect printed.stdout.cut_text("\n\n").1 == expected
+}
+
+// Compares the words of each line, since main.tests covers how they're lined up.
+fn check_load(wall: Wall) {
+  var expected = List<Text>(), by_supply = Map<Char, Int>()
+  charged = wall.lamps().group_by(lamp => wall.nearest_feed(lamp))
+  if not wall.feeds.is_empty() { expected.push("feed at load lamps numbers") }
+  for feed in wall.feeds.sorted() {
+    (supply, lamps) = (wall.symbols[feed], charged.get(feed) else [])
+    numbers = if lamps.is_empty() { "none" } else { ranges(lamps).map(range => range.1).join(" ") }
+    expected.push("{supply} {place_of(feed)} {amps(draw(lamps))} {lamps.size} {numbers}")
+    by_supply.get_or_insert(supply, 0) += draw(lamps)
+  }
+
+  var exit_code = 0
+  expected.push("supply load rating status")
+  for (supply, rating) in [('A', 200_000), ('B', 120_000)] {
+    load = by_supply.get(supply) else 0
+    status = if load > rating {
+      "OVERLOADED by {amps(load - rating)}"
+    } else {
+      "{amps(rating - load)} to spare"
+    }
+
+    expected.push("{supply} {amps(load)} {amps(rating)} {status}")
+    if load > rating { exit_code = 3 }
+  }
+
+  if charged.get(none) is some(lamps) {
+    expected.push("UNPOWERED: {lamps.size.with_noun("lamp", "lamps")}, needing {amps(draw(lamps))}")
+    for (start, label) in ranges(lamps) { expected.push("{label} at {place_of(start)}") }
+    exit_code = 3
+  }
+
+  printed = run_command("load wall")
+  lines = printed.stdout.lines().filter(line => not line.is_blank())
+  expect lines.map(line => line.words().list().join(" ")) == expected
+  expect printed.exit_code == exit_code
+}
+
+fn draw(lamps: [Laid]) -> Int { lamps.sum(lamp => lamp.fitting.microamps) }
+fn place_of(cell: Cell) -> Text { "{cell.0 + 11}:{cell.1 + 1}" }
+
+fn amps(microamps: Int) -> Text {
+  "{microamps / 1_000_000}.{(microamps % 1_000_000).zero_pad(6).trim_suffix("000")} A"
+}
+
+// Returns where each range of consecutive lamps starts, and its label, such as "C:4-5".
+fn ranges(lamps: [Laid]) -> List<(Cell, Text)> {
+  names = Set.of(lamps.map(lamp => (lamp.controller, lamp.number)))
+  lamps.filter(lamp => not names.has((lamp.controller, lamp.number - 1))).map(first => {
+    var last = first.number
+    while names.has((first.controller, last + 1)) { last += 1 }
+    end = if last == first.number { "" } else { "-{last}" }
+    (first.cell, "{first.controller}:{first.number}{end}")
+  })
+}
+
+fn check_commands(wall: Wall) {
+  scenarios.run(main.main, autostart: false, files: [("wall", wall.drawn())], () => {
+    check_numbers(wall)
+    check_load(wall)
+    check_map(wall)
+    check_paint(wall)
+  })
+}
+
+test "each command prints what was laid" (job: Job) with scenarios { check_commands(wall_of(job)) }
 test "each feed has the lamps that are nearest to it" (job: Job) { check_feeds(wall_of(job)) }
 
 // Generated jobs tend to be short, so their strips seldom meet. These are long.
@@ -219,9 +334,9 @@ test "the crowded walls have strips that cross, lamps that touch and two chains 
   expect walls.count(wall => wall.lamps().any(lamp => lamp.controller == 'C')) >= 20
 }
 
-test "crowded walls are read as they were laid" {
+test "crowded walls are read as they were laid" with scenarios {
   for wall in crowded_walls() {
-    check_map(wall)
+    check_commands(wall)
     check_feeds(wall)
   }
 }
@@ -231,7 +346,7 @@ test "turning any one arrow around is refused at that arrow" (job: Job, choice: 
   (cell, heading) = wall.arrows[Int(choice) % wall.arrows.size]
   wall.symbols[cell] = heading.backward
   expect refusal(() => Layout.of(sketch.parse(wall.drawn())))
-    == "{cell.0 + 11}:{cell.1 + 1}: the signal enters this strip against its arrow"
+    == "{place_of(cell)}: the signal enters this strip against its arrow"
 }
 
 const alphabet = " \n-|+#=:~!<>^vo*ABCD09."
