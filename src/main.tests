@@ -35,6 +35,13 @@ test "numbers names the controller if there are several" with scenarios {
   })
 }
 
+test "numbers lines up three chains, whatever their names" with scenarios {
+  with_wall([], () => {
+    write_file("three", "lamp o 1A\ncontroller É\ncontroller F\ncontroller G\ndrawing:\nGo Éo Fo")
+    expect run_command("numbers three").stdout.lines().last() == " G:0 É:0 F:0"
+  })
+}
+
 test "load lists each feed and supply" with scenarios {
   with_wall(["CAoo--B", " :", "Do*"], () => {
     expect run_command("load wall") == printed("""
@@ -65,6 +72,19 @@ test "load reports overloads and unpowered lamps, and exits with 3" with scenari
       """)
     stderr = "lightstrip: wall: a lamp is unpowered or a supply is overloaded\n"
     expect run_command("load wall") == CommandResult { ..report, exit_code: 3, stderr }
+  })
+}
+
+test "a range of unpowered lamps doesn't run on into the next chain" with scenarios {
+  with_wall([], () => {
+    write_file("dark", "lamp o 1A\ncontroller C\ncontroller D from 2\ndrawing:\nCoo Doo")
+    report = printed("""
+      UNPOWERED: 4 lamps, needing 4.000 A
+        C:0-1 at 5:2
+        D:2-3 at 5:6
+      """)
+    stderr = "lightstrip: dark: a lamp is unpowered or a supply is overloaded\n"
+    expect run_command("load dark") == CommandResult { ..report, exit_code: 3, stderr }
   })
 }
 
@@ -107,6 +127,15 @@ test "a mistake in a picture names the picture's file" with scenarios {
       exit_code: 1,
       stderr: "lightstrip: flag:1:1: expected a line like 'color o ff8800'\n",
     }
+  })
+}
+
+test "a picture of the wrong size prints no values" with scenarios {
+  with_wall(["Co"], () => {
+    write_file("flag", "rg")
+    sizes = "the picture is 2 wide and 1 high, but the lamps' grid is 1 wide and 1 high"
+    expect run_command("paint wall flag")
+      == CommandResult { exit_code: 1, stderr: "lightstrip: flag: {sizes}\n" }
   })
 }
 

@@ -16,6 +16,13 @@ test "each kind of lamp has its own channel order" {
   expect painted(["Co*"], "color x 010203\npicture:\nxx") == [[1, 2, 3], [2, 1, 3]]
 }
 
+test "each of the six channel orders is read as it's spelled" {
+  order = each("RGB", "RBG", "GRB", "GBR", "BRG", "BGR")
+  plan = layout.Layout.of(sketch.parse("lamp o 1A {order}\ncontroller C\ndrawing:\nCo"))
+  image = picture.parse("color x 524742\npicture:\nx")  // These are R, G and B in ASCII.
+  expect values(image, plan.grid, plan.lamps())[0][..] == order.bytes
+}
+
 test "a picture of another size is refused" {
   (image, size) =
     each(("rrr\nrrr", "3 wide and 2 high"), ("rr", "2 wide and 1 high"), ("", "0 wide and 0 high"))

@@ -28,6 +28,7 @@ test "a space has no color, and a blank line is no row" {
 test "mistakes are refused with their place" {
   expect refusal("rg\nrx")
     == "2:2: 'x' isn't a color (declare your own above a line that says 'picture:')"
+  expect refusal("color o ff8800\npicture:\n\nox").starts_with("4:2: 'x' isn't a color")
   expect refusal("color o\npicture:") == "1:1: expected a line like 'color o ff8800'"
   expect refusal("color o 000000\ncolor o 000000\npicture:") == "2:1: 'o' is declared twice"
   digits = each("fff", "ff880000", "gg0000", "+12345", "##ff8800")

@@ -43,5 +43,10 @@ expect_text err 'backward:10:19: the signal enters this strip against its arrow'
 expect_exit 2 "$PROGRAM" numbers missing
 expect_text err 'no such file or folder'
 
+if [ -w /dev/full ]; then
+  expect_exit 2 sh -c '"$0" map "$1" > /dev/full' "$PROGRAM" "$examples/stairs.sketch"
+  expect_text err 'the output is incomplete'
+fi
+
 expect_exit 0 "$PROGRAM" --help
 expect_text out usage
