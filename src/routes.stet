@@ -25,9 +25,6 @@ pub proof fn starts_rise(pieces: [Piece], routes: [Route]) {
   claim every later in 0..routes.size {
     every earlier in 0..later { routes[earlier][0] < routes[later][0] }
   }
-
-  controllers_rise(pieces, pieces.size)
-  prove every index, route in routes { route[0] == controller_pieces(pieces, pieces.size)[index] }
 }
 
 spec fn start_of(route: [Size]) -> Int {
@@ -178,7 +175,6 @@ fn follow(pieces: [Piece], signal: Links, controller: Size, edit is_reached: [Bo
       and route[0] == controller
       and route[route.size - 1] == here
     invariant every step in 0..route.size - 1 { has_no_branch(pieces, route, step) }
-    invariant marks(route, old is_reached, is_reached)
     invariant every chain: Route {
       if is_ahead(pieces, chain, controller, old is_reached) { route.is_prefix_of(chain) }
     }

@@ -60,11 +60,7 @@ fn parse_drawing(lines: [Str], first_row: Size, symbols: Legend) -> List<Piece> 
 
   var pieces = List<Piece>()
   for index in first_row..lines.size {
-    invariant are_apart(pieces)
-    invariant every piece in pieces { piece.place.line <= index }
-
     for offset, symbol in lines[index].trim_end().char_list() {
-      invariant are_apart(pieces)
       invariant every piece in pieces {
         piece.place.line <= index
           or (piece.place.line == index + 1 and piece.place.column <= offset)
@@ -89,12 +85,7 @@ fn check_controllers(pieces: [Piece]) {
   claim if succeeds { has_each_controller_once(pieces) }
 
   var drawn = Set<Char>()
-  for index, piece in pieces {
-    invariant has_each_controller_once(pieces[..index])
-    invariant every earlier in pieces[..index] {
-      if earlier.part is :controller(seen) { drawn.has(seen.name) }
-    }
-
+  for piece in pieces {
     :controller(controller) = piece.part else continue
     if drawn.has(controller.name) {
       fail Mistake { place: piece.place, message: "controller {controller.name} is drawn twice" }

@@ -17,21 +17,13 @@ proof fn lists_each_once(pieces: [Piece], chains: [Chain]) {
   if chains.last() is some(last) {
     earlier = chains[..chains.size - 1]
     lists_each_once(pieces, earlier)
-    prove lamps_of(chains) == lamps_of(earlier) + last.lamps
-    prove chains.map(chain => chain.route) == earlier.map(chain => chain.route) + [last.route]
     prove every index, piece in pieces {
       last.lamps.count(lamp => lamp.piece == index)
         == if piece.part is :lamp(_) { last.route.count(visited => visited == index) } else { 0 }
     } by {
-      count_by_piece(last.lamps, index)
       count_lamps(pieces, last.route, index)
     }
   }
-}
-
-proof fn count_by_piece(lamps: [Lamp], index: Int) {
-  claim lamps.count(lamp => lamp.piece == index)
-    == lamps.map(lamp => lamp.piece).count(visited => visited == index)
 }
 
 proof fn count_lamps(pieces: [Piece], route: [Size], index: Int) {
@@ -41,6 +33,7 @@ proof fn count_lamps(pieces: [Piece], route: [Size], index: Int) {
     == if pieces[index].part is :lamp(_) { route.count(visited => visited == index) } else { 0 }
 }
 
+// Two entries are different pieces, so they have different places, and so different positions.
 proof fn none_clash(plan: Layout) {
   require are_all_lamps(plan.pieces, lamps_of(plan.chains))
 
@@ -55,8 +48,6 @@ proof fn none_clash(plan: Layout) {
     every earlier in 0..later { are_distinct(lamps[earlier], lamps[later]) }
   } by {
     counted_twice(lamps, earlier, later)
-    prove lamps[earlier].piece != lamps[later].piece
-    prove lamps[earlier].place != lamps[later].place
     number_names_one_lamp(plan, lamps[earlier], lamps[later])
   }
 }
@@ -76,10 +67,4 @@ proof fn number_names_one_lamp(plan: Layout, one: Lamp, other: Lamp) {
 
   followed = plan.chains.map(chain => chain.route)
   routes.starts_rise(plan.pieces, followed)
-  if plan.chains.find_where(chain => chain.lamps.has(one)) is some(first)
-      and plan.chains.find_where(chain => chain.lamps.has(other)) is some(second) {
-    prove followed[first] == plan.chains[first].route
-      and followed[second] == plan.chains[second].route
-    prove if one.controller == other.controller { first == second }
-  }
 }

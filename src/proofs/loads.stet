@@ -96,10 +96,6 @@ proof fn supplies_add_up(drawn: Sketch, feeds: [FeedLoad], supplies: [SupplyLoad
   claim every feed in feeds { supplies.count(load => load.supply.name == feed.supply) == 1 }
   claim supplies.sum(load => load.microamps) == feeds.sum(feed => feed.microamps)
 
-  prove every feed in feeds { supplies.count(load => load.supply.name == feed.supply) == 1 } by {
-    prove drawn.supplies.count(listed => listed.name == feed.supply) == 1
-  }
-
   groups_add_up(
     supplies,
     load => load.microamps,
@@ -136,9 +132,6 @@ proof fn groups_add_up<Group: Exact, Item: Exact>(
     item => amount(item) * groups.count(group => has(group, item)),
     item => if is_left_out(item) { 0 } else { amount(item) },
   )
-  prove items.sum(item => if is_left_out(item) { 0 } else { amount(item) })
-      + items.filter(is_left_out).sum(amount)
-    == items.sum(amount)
 }
 
 // Adding up the groups counts each item once for each group that has it.

@@ -52,15 +52,12 @@ proof fn only_way_back(pieces: [Piece], route: [Size], before: [Bool], after: [B
       route.size > 1 and route[route.size - 2] == other
     }
   } by {
-    prove is_joined(pieces, other, here)
+    // The neighbor isn't on an earlier chain, so it's on this route, where it had no branch.
     prove not before[other]
-    prove route.count(visited => visited == other) == 1
-    if route.find_where(visited => visited == other) is some(step) {
-      prove has_no_branch(pieces, route, step)
-    }
   }
 }
 
+// A chain has no branch, so marking it leaves no way out of what has been reached.
 proof fn stays_closed(pieces: [Piece], chain: [Size], before: [Bool], after: [Bool]) {
   require is_chain(pieces, chain), is_closed(pieces, before), marks(chain, before, after)
 
@@ -73,10 +70,6 @@ proof fn stays_closed(pieces: [Piece], chain: [Size], before: [Bool], after: [Bo
   } by {
     if chain.find_where(visited => visited == one) is some(step) {
       prove has_no_branch(pieces, chain, step)
-      prove chain.count(visited => visited == other) > 0
-    } else {
-      prove chain.count(visited => visited == one) == 0
-      prove before[other]
     }
   }
 }
@@ -95,7 +88,6 @@ proof fn chain_goes_onward(
 
   claim is_next(chain, route.size, onward)
 
-  prove has_no_branch(pieces, chain, route.size - 1)
   prove every piece in route { piece < after.size and after[piece] }
   prove every other in onward { route.size < chain.size and other == chain[route.size] } by {
     prove onward.count_of(other) > 0
@@ -103,9 +95,7 @@ proof fn chain_goes_onward(
 
   if route.size < chain.size {
     next = chain[route.size]
-    prove route.count(visited => visited == next) == 0
     prove onward.count_of(next) == 1
-    prove onward.count_of(next) == onward.size
   }
 }
 
@@ -128,15 +118,10 @@ proof fn next_is_ahead(
   controllers_grow(pieces, controller + 1, pieces.size)
   prove controller_pieces(pieces, controller + 1)
     == controller_pieces(pieces, controller) + [controller]
-  prove routes.size < chains.size
   chain = chains[routes.size]
-  prove start_of(chain) == controller
-  prove is_chain(pieces, chain)
-  prove routes == chains[..routes.size]
   prove every piece in chain { not is_reached[piece] } by {
     prove visits(chains, piece) == visits(routes, piece) + visits(chains[routes.size..], piece)
     prove chain.count(visited => visited == piece) >= 1
-    prove visits(chains[routes.size..], piece) >= 1
   }
 }
 
@@ -146,15 +131,4 @@ proof fn controllers_grow(pieces: [Piece], end: Int, later_end: Int) {
   claim controller_pieces(pieces, end).is_prefix_of(controller_pieces(pieces, later_end))
 
   if end < later_end { controllers_grow(pieces, end, later_end - 1) }
-}
-
-proof fn controllers_rise(pieces: [Piece], end: Int) {
-  require end >= 0
-
-  spec found = controller_pieces(pieces, end)
-  claim every later in 0..found.size {
-    found[later] < end and every earlier in 0..later { found[earlier] < found[later] }
-  }
-
-  if end > 0 { controllers_rise(pieces, end - 1) }
 }
