@@ -18,6 +18,7 @@ SPEC.md is a short brief, so the file formats and commands in README.md are our 
 ## Other rules
 - A sketch is refused if its signal loops, two controllers share a chain, a controller is drawn twice, an arrow points across its strip, or it has no lamps. Only the first mistake that's found is reported.
 - Arrows are optional. A chain may end in cable or an arrow, and a controller may have no lamps.
+- Signal wiring that has no lamp and no controller isn't checked, so it may split or loop.
 - Chains are listed in the order that their controllers appear in the drawing, feeds likewise, and supplies in the order that they're declared.
 - What's declared needn't be drawn. A supply with no feeds is listed with no load.
 - A declared character is one column wide, isn't one that draws wiring, and is declared once. A tab inside a drawing is refused.

@@ -109,11 +109,21 @@ rrrrmmbb
 `paint` prints each lamp's three values, from 0 to 255, in that lamp's channel order. So red is `0,255,0` for a GRB lamp.
 
 ## What's proved, and what's tested
-The proofs start from the drawing's pieces and which of them are joined. For every sketch that's accepted:
-- A chain starts at a controller and follows the signal wiring. It never enters an arrow by its tip, or leaves one any other way.
-- Every lamp is on exactly one chain, once. A chain's lamps are numbered consecutively in that order, and nothing else uses a number.
-- Each lamp is charged to its nearest feed along the power wiring, and is counted as unpowered just when no feed is wired to it.
-- A feed's load is the sum of its lamps' ratings, and a supply's is the sum of its feeds' loads. The power passes its check just when no lamp is unpowered and no supply is over its rating.
-- If a picture is accepted, each lamp gets the color at its position, in its own channel order.
+The proofs start once the files have been read, from the drawing's pieces and the picture's colors.
+- **Joins.** Two pieces are joined, for the signal or for power, just when they're neighbors, both carry it, and each connects on the side that faces the other.
+- **Chains.** Each controller has one chain, which follows the signal wiring to its end. It never splits, loops or meets another chain. It never enters an arrow by its tip, or leaves one any other way. Every lamp is on exactly one chain. The wiring is refused only if it breaks one of these rules.
+- **Numbers.** A chain's lamps are numbered consecutively in the signal's order, and nothing else uses a number. No two lamps have the same controller and number.
+- **Order.** `load`, `map` and `paint` work from a list that has each lamp once. For `map` and `paint` it's in wiring order, with the chains in the order that their controllers are drawn.
+- **Positions.** The grid has just the lines and columns that hold a lamp, in order, and a lamp's position is its own line and column there. No two lamps share one.
+- **Feeds.** Each lamp is charged to its nearest feed along the power wiring, and is counted as unpowered just when no feed is wired to it.
+- **Loads.** A feed's load is the sum of its lamps' ratings. Each feed's supply is listed once, with the sum of its feeds' loads. The supplies' loads and what's unpowered add up to the ratings of all the lamps drawn. The power passes its check just when no lamp is unpowered and no supply is over its rating, and `load` can't succeed otherwise.
+- **Colors.** A picture is painted just when it has the grid's size and a color for every lamp. Each lamp gets the color at its position, in its own channel order.
+- **Refusals.** No result is printed for a sketch or a picture that's refused.
 
-These are only tested: reading the files, working out which pieces are joined, each lamp's position, that good sketches and pictures are accepted, how the commands pass the lamps from one step to the next, and what they print and exit with. The tests include random walls that are compared with a model, and a wall of a million lamps, on which each command takes about a second or less.
+Joining, numbering and placing the lamps can't crash, short of running out of memory or a line or column near 2^63, and nor can painting. That the rest doesn't crash is only tested, so the proofs about feeds and loads cover the runs that don't.
+
+These are also only tested:
+- Reading the files: the declarations and ratings, which piece or color each character stands for and where it is, and that well-formed files are read. Every pair of neighboring characters is tried against the table above.
+- Turning the results into text, the wording and place of each mistake, and the exit codes.
+
+The tests lay random walls, with one or two controllers, crossings and lamps that touch, and compare what all four commands print with a model. They also run a wall of a million lamps, on which each command takes about a second or less.
