@@ -124,6 +124,6 @@ Joining, numbering and placing the lamps can't crash, short of running out of me
 
 These are also only tested:
 - Reading the files: the declarations and ratings, which piece or color each character stands for and where it is, and that well-formed files are read. Every pair of neighboring characters is tried against the table above.
-- Turning the results into text, the wording and place of each mistake, and the exit codes.
+- That each command runs all of its steps and prints their result, the text that it prints, the wording and place of each mistake, and the exit codes.
 
 The tests lay random walls, with one or two controllers, crossings and lamps that touch, and compare what all four commands print with a model. They also run a wall of a million lamps, on which each command takes about a second or less.
