@@ -26,7 +26,8 @@ const exit_refused: u8 = 1
 const exit_input_output: u8 = 2
 const exit_underpowered: u8 = 3
 
-data Failure { exit_code: u8, message: Text }
+type Failure { exit_code: u8, message: Text }
+  claim @exit_code != 0
 
 // Passes a file's text to `parse`, and adds the file's name to any mistake that's found.
 fn parse_file<T: Owned>(file: cli.File, parse: fn(Str) -> T fails Mistake) -> T {
@@ -67,6 +68,16 @@ fn run(command: Command) {
     last paint.values(_, _, listed) returned painted and lamps == listed and values == painted
   }
 
+  // No command succeeds without taking its steps, and then printing what they gave.
+  claim if succeeds {
+    match command {
+      :numbers(_) => last reports.numbers returned report and print(report) returned _
+      :load(_) => last reports.load returned report and print(report) returned _
+      :map(_) => last exports.position_map returned rows and print(rows) returned _
+      :paint(_, _) => last exports.color_values returned rows and print(rows) returned _
+    }
+  }
+
   // An unpowered lamp or an overloaded supply never ends in success.
   claim if succeeds {
     every Loads.of(_, _) returned totals { totals.is_sound() }
@@ -100,6 +111,8 @@ fn run(command: Command) {
 }
 
 fn main() -> u8 {
+  claim if run failed _ { result != 0 }
+
   options = cli.read<Options>("lightstrip") catch error { return cli.report(error) }
   run(options.command) catch failure {
     return io.report(failure.exit_code, "lightstrip: {system.unquoted_line(failure.message)}")
