@@ -59,6 +59,7 @@ fn run(command: Command) {
   // Nothing is printed for a sketch or a picture that's refused.
   claim before print(_) { Layout.of returned _ }
   claim if picture.parse failed _ or paint.values failed _ { print never called }
+  claim never uses Stdout except [print]
 
   // Each step is given what the proved step before it returned.
   claim before reports.load(totals) { last Loads.of returned found and totals == found }
