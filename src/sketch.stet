@@ -6,11 +6,21 @@ pub data Piece { place: Place, part: Part }
 
 // The pieces are in reading order, and other modules name a piece by its index.
 pub type Sketch { pub readonly supplies: List<Supply>, pub readonly pieces: List<Piece> }
-  claim are_apart(@pieces)
+  claim are_in_reading_order(@pieces) and are_apart(@pieces)
   claim has_each_controller_once(@pieces)
   claim every piece in @pieces {
     if piece.part is :feed(supply) { legend.is_listed_once(@supplies, supply) }
   }
+
+// So a lower index is earlier in the drawing, which orders the chains and settles a tie of feeds.
+spec fn are_in_reading_order(pieces: [Piece]) -> Bool {
+  every later in 0..pieces.size {
+    every earlier in 0..later {
+      (pieces[earlier].place.line, pieces[earlier].place.column)
+        <= (pieces[later].place.line, pieces[later].place.column)
+    }
+  }
+}
 
 // Two pieces share a place only if they're the cables of a crossing.
 pub spec fn are_apart(pieces: [Piece]) -> Bool {
@@ -51,7 +61,7 @@ pub fn parse(text: Str) -> Sketch {
 }
 
 fn parse_drawing(lines: [Str], first_row: Size, symbols: Legend) -> List<Piece> {
-  claim if succeeds { are_apart(result) }
+  claim if succeeds { are_in_reading_order(result) and are_apart(result) }
   claim if succeeds {
     every piece in result {
       if piece.part is :feed(supply) { symbols.declares(supply) }
