@@ -28,6 +28,7 @@ spec fn is_totaled(pieces: [Piece], found: [Reach?], lamps: [Lamp], feed: FeedLo
   feed.piece < pieces.size
     and pieces[feed.piece].part is :feed(supply)
     and feed.supply == supply.name
+    and feed.place == pieces[feed.piece].place
     and feed.lamps == lamps.filter(lamp => is_charged_to(found, lamp, feed.piece))
     and feed.microamps == feed.lamps.sum(lamp => lamp.kind.rating)
 }
