@@ -60,6 +60,7 @@ C,1,0,255,0
 | 1 | The sketch or the picture has a mistake, and there's no output. |
 | 2 | The command line is wrong, a file can't be read as UTF-8, or the output can't be written. |
 | 3 | `load` printed its report, and a lamp is unpowered or a supply is overloaded. |
+| 141 | The output's reader stopped early, as `head` does. There's no message, and `load` gives no verdict. |
 
 ## Sketches
 The lines above `drawing:` each give a meaning to one character of your choice. `//` starts a comment there.

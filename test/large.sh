@@ -23,3 +23,8 @@ test "$(tail -n 1 out)" = C,999999,0,999,2004,2
 
 "$PROGRAM" paint wall picture > out
 test "$(tail -n 1 out)" = C,999999,0,255,0
+
+# This output is far more than a pipe holds, so head closes the pipe before it's all written.
+{ "$PROGRAM" map wall 2> err || echo $? > code; } | head -n 1 > out
+test "$(cat code)" = 141
+test ! -s err
