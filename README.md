@@ -84,6 +84,8 @@ In the drawing, neighbors are joined if each connects on the side that faces the
 | `=` `:` | power wire, across and down | at its ends | power |
 | `~` `!` | cable with its power cut, across and down | at its ends | signal |
 
+Draw an arrow in line, as part of its strip. One that the signal doesn't reach isn't checked.
+
 The signal can't split. Put a feed in line, as above, or bring it in from the side by power wire:
 
 ```
