@@ -118,15 +118,16 @@ The proofs start once the files have been read, from the drawing's pieces and th
 - **Numbers.** A chain's lamps are numbered consecutively in the signal's order, and nothing else uses a number. No two lamps have the same controller and number.
 - **Order.** `load`, `map` and `paint` work from a list that has each lamp once. For `map` and `paint` it's in wiring order, with the chains in the order that their controllers are drawn.
 - **Positions.** The grid has just the lines and columns that hold a lamp, in order, and a lamp's position is its own line and column there. No two lamps share one.
-- **Feeds.** Each lamp is charged to its nearest feed along the power wiring, and is counted as unpowered just when no feed is wired to it.
-- **Loads.** A feed's load is the sum of its lamps' ratings. Each feed's supply is listed once, with the sum of its feeds' loads. The supplies' loads and what's unpowered add up to the ratings of all the lamps drawn. The power passes its check just when no lamp is unpowered and no supply is over its rating, and `load` can't succeed otherwise.
+- **Feeds.** Each lamp is charged to its nearest feed along the power wiring, or to the first in the drawing if there's a tie. It's counted as unpowered just when no feed is wired to it.
+- **Loads.** A feed's load is the sum of its lamps' ratings. Each feed's supply is listed once, with the sum of its feeds' loads. The supplies' loads and what's unpowered add up to the ratings of all the lamps drawn. The power passes its check just when no lamp is unpowered and no supply is over its rating, and `load` can't exit with 0 otherwise.
 - **Colors.** A picture is painted just when it has the grid's size and a color for every lamp. Each lamp gets the color at its position, in its own channel order.
-- **Refusals.** No result is printed for a sketch or a picture that's refused.
+- **Results.** No result is printed for a sketch or a picture that's refused. A command exits with 0 only if it took all of its steps and passed their result on to be printed.
 
 Joining, numbering and placing the lamps can't crash, short of running out of memory or a line or column near 2^63, and nor can painting. That the rest doesn't crash is only tested, so the proofs about feeds and loads cover the runs that don't.
 
 These are also only tested:
 - Reading the files: the declarations and ratings, which piece or color each character stands for and where it is, and that well-formed files are read. Every pair of neighboring characters is tried against the table above.
-- That each command runs all of its steps and prints their result, the text that it prints, the wording and place of each mistake, and the exit codes.
+- The text that each command prints, and the wording and place of each mistake.
+- That a command exits with 0 when all is well, and which code it gives when it isn't.
 
 The tests lay random walls, with one or two controllers, crossings and lamps that touch, and compare what all four commands print with a model. They also run a wall of a million lamps, on which each command takes about a second or less.

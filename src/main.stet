@@ -112,7 +112,9 @@ fn run(command: Command) {
 }
 
 fn main() -> u8 {
+  // Apart from --help, exit code 0 means that the command was run, and succeeded.
   claim if run failed _ { result != 0 }
+  claim after cli.read<Options> returned given { run(given.command) called }
 
   options = cli.read<Options>("lightstrip") catch error { return cli.report(error) }
   run(options.command) catch failure {
