@@ -174,6 +174,8 @@ fn follow(pieces: [Piece], signal: Links, controller: Size, edit is_reached: [Bo
     invariant follows_wiring(pieces, route)
       and route[0] == controller
       and route[route.size - 1] == here
+
+    // Only the route's last piece has yet to be checked for a branch.
     invariant every step in 0..route.size - 1 { has_no_branch(pieces, route, step) }
     invariant every chain: Route {
       if is_ahead(pieces, chain, controller, old is_reached) { route.is_prefix_of(chain) }

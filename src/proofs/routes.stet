@@ -116,11 +116,11 @@ proof fn next_is_ahead(
   claim routes.size < chains.size and is_ahead(pieces, chains[routes.size], controller, is_reached)
 
   controllers_grow(pieces, controller + 1, pieces.size)
-  prove controller_pieces(pieces, controller + 1)
-    == controller_pieces(pieces, controller) + [controller]
   chain = chains[routes.size]
   prove every piece in chain { not is_reached[piece] } by {
     prove visits(chains, piece) == visits(routes, piece) + visits(chains[routes.size..], piece)
+
+    // This chain has the piece's only visit, so no earlier route has reached it.
     prove chain.count(visited => visited == piece) >= 1
   }
 }
