@@ -84,7 +84,11 @@ In the drawing, neighbors are joined if each connects on the side that faces the
 | `=` `:` | power wire, across and down | at its ends | power |
 | `~` `!` | cable with its power cut, across and down | at its ends | signal |
 
-Draw an arrow in line, as part of its strip. One that the signal doesn't reach isn't checked.
+An arrow marks only the signal's direction, so draw it in line, as part of its strip. It may turn a corner if the chain goes on from its tip, and may end a chain if it points straight on. These are mistakes:
+- An arrow that no controller's signal reaches, such as `<---` beside a strip, or one on a power wire, as in `A=>=`.
+- An arrow that ends a chain and turns aside, as in `Cooo^`.
+
+A lamp that no controller's signal reaches is a mistake too.
 
 The signal can't split. Put a feed in line, as above, or bring it in from the side by power wire:
 

@@ -1,6 +1,7 @@
 // Gives every lamp its number and its position.
 part proofs/layout
 
+import ./arrows
 import ./grid { Grid, Position }
 import ./legend { Controller, LampType }
 import ./routes { Route }
@@ -27,6 +28,7 @@ pub type Layout {
 }
   claim sketch.are_apart(@pieces) and sketch.has_each_controller_once(@pieces)
   claim routes.are_chains(@pieces, @chains.map(chain => chain.route))
+  claim arrows.all_mark_signal(@pieces, @chains.map(chain => chain.route))
   claim every chain in @chains {
     is_numbered(@pieces, chain) and are_placed(@grid, chain.lamps)
   }
@@ -67,7 +69,9 @@ pub fn Layout.of(drawn: Sketch) -> Layout {
 
   // A sketch that's wired correctly is accepted.
   claim every chains: List<Route> {
-    if routes.are_chains(drawn.pieces, chains) { succeeds }
+    if routes.are_chains(drawn.pieces, chains) and arrows.all_mark_signal(drawn.pieces, chains) {
+      succeeds
+    }
   }
 
   // A step from a place could only overflow in a file of 2^63 characters.
@@ -76,6 +80,7 @@ pub fn Layout.of(drawn: Sketch) -> Layout {
   pieces = drawn.pieces
   lamp_grid = Grid.around(pieces.filter(piece => piece.part is :lamp(_)).map(piece => piece.place))
   followed = routes.follow_all(pieces, wiring.links(pieces, :signal))
+  arrows.check(pieces, followed)
   chains = followed.map(route => number_lamps(pieces, route, lamp_grid))
   Layout { chains, grid: lamp_grid, pieces: proof_only(pieces) }
 }

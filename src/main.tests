@@ -148,6 +148,37 @@ test "a wiring mistake prints its place, and no result" with scenarios {
   })
 }
 
+test "every command refuses an arrow that checks nothing" with scenarios {
+  unreached = "no controller's signal reaches this arrow (draw it in line with its strip)"
+  aside = "this arrow ends a chain, so it must point the way that the signal runs"
+  (drawing, place, message) = each(
+    ("   <---\n\nCA-oooo", "11:4", unreached),
+    ("CA-oooo\n      <\n\n>", "12:7", aside),
+    ("Coo=<=A", "11:5", unreached),
+    ("Cooo^", "11:5", aside),
+    ("<--\n\nCoo  o", "13:6", "no controller's signal reaches this lamp"),
+  )
+  with_wall([drawing], () => {
+    write_file("flag", "rrrr")
+    for command in ["numbers wall", "load wall", "map wall", "paint wall flag"] {
+      expect run_command(command)
+        == CommandResult { exit_code: 1, stderr: "lightstrip: wall:{place}: {message}\n" }
+    }
+  })
+}
+
+test "arrows may turn corners, and end a chain pointing straight on" with scenarios {
+  with_wall(["C>oov", "    |", " <oo<"], () => {
+    expect run_command("map wall") == printed("""
+      controller,number,x,y,line,column
+      C,0,0,0,11,3
+      C,1,1,0,11,4
+      C,2,1,1,13,4
+      C,3,0,1,13,3
+      """)
+  })
+}
+
 test "a bad command line or an unreadable file exits with 2" with scenarios {
   with_wall([], () => {
     expect run_command("numbers").exit_code == 2

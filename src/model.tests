@@ -54,6 +54,7 @@ data Wall {
   feeds: List<Cell> = [],
   power: List<(Node, Node)> = [],
   arrows: List<(Cell, Heading)> = [],
+  ends: List<Cell> = [],
 }
 
 fn Heading.from(self, cell: Cell, steps: Int) -> Cell {
@@ -105,6 +106,7 @@ fn Wall.lay_strip(edit self, controller: Char, first_number: Int, start: Cell, m
   }
 
   @strips.push((start, lamps))
+  @ends.push(here.cell)
 }
 
 fn Wall.wire_power(edit self, cable: Cell, ends: [Node]) {
@@ -347,6 +349,46 @@ test "turning any one arrow around is refused at that arrow" (job: Job, choice: 
   wall.symbols[cell] = heading.backward
   expect refusal(() => Layout.of(sketch.parse(wall.drawn())))
     == "{place_of(cell)}: the signal enters this strip against its arrow"
+}
+
+fn Wall.is_free(self, cell: Cell, neighbors: Int) -> Bool {
+  is_on_wall(cell)
+    and not @symbols.has(cell)
+    and Heading.all.count(side => @symbols.has(side.from(cell, 1))) == neighbors
+}
+
+fn refusal_with_arrow(take wall: Wall, cell: Cell, heading: Heading) -> Text {
+  wall.symbols[cell] = heading.arrow
+  refusal(() => Layout.of(sketch.parse(wall.drawn())))
+}
+
+test "an arrow that touches no strip is refused" (job: Job, heading: Heading, spot: u8) {
+  wall = wall_of(job)
+  cell = (Int(spot) / wall_size % wall_size, Int(spot) % wall_size)
+  if not wall.is_free(cell, neighbors: 0) { return }
+  expect refusal_with_arrow(wall, cell, heading)
+    == "{place_of(cell)}: no controller's signal reaches this arrow (draw it in line with its strip)"
+}
+
+test "an arrow that's added to a strip's end has to point away from it" (
+  job: Job,
+  heading: Heading,
+) {
+  wall = wall_of(job)
+  for end in wall.ends.filter(cell => wall.symbols[cell] != '#') {
+    for side in Heading.all {
+      cell = side.from(end, 1)
+      if not wall.is_free(cell, neighbors: 1) { continue }
+      expect refusal_with_arrow(wall, cell, heading)
+        == if heading == side {
+          "accepted"
+        } else if heading.arrow == side.backward {
+          "{place_of(cell)}: the signal enters this strip against its arrow"
+        } else {
+          "{place_of(cell)}: this arrow ends a chain, so it must point the way that the signal runs"
+        }
+    }
+  }
 }
 
 const alphabet = " \n-|+#=:~!<>^vo*ABCD09."

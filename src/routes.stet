@@ -77,8 +77,10 @@ spec fn obeys_arrows(from: Piece, to: Piece) -> Bool {
 }
 
 spec fn points_at(arrow: Piece, other: Piece) -> Bool {
-  across = other.place.column - arrow.place.column
-  down = other.place.line - arrow.place.line
+  points_along(arrow, other.place.column - arrow.place.column, other.place.line - arrow.place.line)
+}
+
+pub spec fn points_along(arrow: Piece, across: Int, down: Int) -> Bool {
   match arrow.part {
     :arrow(:left) => across == -1 and down == 0
     :arrow(:right) => across == 1 and down == 0

@@ -23,13 +23,8 @@ test "a chain can cross itself" {
 
 test "a chain may end on an arrow" { expect followed(["Co>"]) == "11:1 11:2 11:3" }
 
-test "an arrow at the end of a chain may turn aside" {
-  expect followed(["Co{each("^", "v")}"]) == "11:1 11:2 11:3"
-  expect followed(["Co", " <"]) == "11:1 11:2 12:2"
-}
-
-test "wiring that no signal reaches isn't checked, even if it has an arrow" {
-  stray = each(" <--", "   ++\n   ++", "   -+-\n    |")
+test "wiring that no signal reaches may split or loop" {
+  stray = each(" ---", "   ++\n   ++", "   -+-\n    |")
   expect followed(["C-o", stray]) == "11:1 11:2 11:3"
 }
 
