@@ -5,17 +5,10 @@ import ./wiring { Links }
 // A feed, and how many steps of wiring away it is.
 pub data Reach { feed: Size, steps: Size }
 
-// There's a way from one piece to the other in exactly this many steps.
-spec fn is_wired(power: [List<Size>], from: Int, to: Int, steps: Int) -> Bool {
-  if steps <= 0 { return steps == 0 and from == to }
-  any previous in 0..power.size {
-    (any neighbor in power[previous] { neighbor == to })
-      and is_wired(power, from, previous, steps - 1)
-  }
-}
-
 spec fn can_power(pieces: [Piece], power: [List<Size>], feed: Int, piece: Int, steps: Int) -> Bool {
-  0 <= feed < pieces.size and pieces[feed].part is :feed(_) and is_wired(power, feed, piece, steps)
+  0 <= feed < pieces.size
+    and pieces[feed].part is :feed(_)
+    and wiring.is_wired(power, feed, piece, steps)
 }
 
 // A feed was found, and it's nearer than this one, or as near and no later in the drawing.

@@ -51,6 +51,15 @@ pub spec fn are_links(pieces: [Piece], circuit: Circuit, joined: [List<Size>]) -
   }
 }
 
+// There's a way from one piece to the other in exactly this many steps.
+pub spec fn is_wired(power: [List<Size>], from: Int, to: Int, steps: Int) -> Bool {
+  if steps <= 0 { return steps == 0 and from == to }
+  any previous in 0..power.size {
+    (any neighbor in power[previous] { neighbor == to })
+      and is_wired(power, from, previous, steps - 1)
+  }
+}
+
 table carries(part: Part, circuit: Circuit) -> Bool {
   :wire(_, :power_only)  | :signal => false
   :wire(_, :signal_only) | :power  => false

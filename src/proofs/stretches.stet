@@ -1,0 +1,149 @@
+// Why merging the two ends of every link gives the connected stretches.
+part of stretches
+
+spec fn are_mutual(power: [List<Size>]) -> Bool {
+  every piece in 0..power.size {
+    every neighbor in power[piece] {
+      neighbor < power.size and any back in power[neighbor] { back == piece }
+    }
+  }
+}
+
+spec fn roots(sets: UnionFind, size: Int) -> [Int] {
+  range_list(0, size).map(piece => sets.smallest_in_set(piece))
+}
+
+spec fn is_merged(labels: [Size], one: Int, other: Int) -> Bool {
+  0 <= one < labels.size and 0 <= other < labels.size and labels[one] == labels[other]
+}
+
+// Only pieces that are connected have been merged.
+spec fn are_real(power: [List<Size>], labels: [Size]) -> Bool {
+  every one in 0..labels.size {
+    every other in 0..labels.size {
+      if labels[one] == labels[other] { are_connected(power, one, other) }
+    }
+  }
+}
+
+// Each piece has been merged with its neighbors.
+spec fn are_merged(power: [List<Size>], labels: [Size]) -> Bool {
+  every piece, neighbors in power {
+    every neighbor in neighbors { is_merged(labels, piece, neighbor) }
+  }
+}
+
+proof fn links_are_mutual(pieces: [Piece], power: [List<Size>]) {
+  require wiring.are_links(pieces, :power, power)
+
+  claim are_mutual(power)
+
+  prove every piece in 0..power.size {
+    every neighbor in power[piece] {
+      neighbor < power.size and any back in power[neighbor] { back == piece }
+    }
+  } by {
+    prove power[piece].count_of(neighbor) > 0
+    prove power[neighbor].count_of(piece) > 0
+  }
+}
+
+proof fn ways_add_up(power: [List<Size>], from: Int, middle: Int, first: Int, second: Int) {
+  require wiring.is_wired(power, from, middle, first)
+
+  claim every to in 0..power.size {
+    if wiring.is_wired(power, middle, to, second) {
+      wiring.is_wired(power, from, to, first + second)
+    }
+  }
+
+  if second > 0 { ways_add_up(power, from, middle, first, second - 1) }
+}
+
+proof fn connect(power: [List<Size>], from: Int, to: Int, steps: Steps) {
+  require wiring.is_wired(power, from, to, steps.count)
+
+  claim are_connected(power, from, to)
+}
+
+proof fn connect_through(power: [List<Size>], from: Int, middle: Int, to: Int) {
+  require are_connected(power, from, middle), are_connected(power, middle, to), 0 <= to < power.size
+
+  claim are_connected(power, from, to)
+
+  prove every first: Steps {
+    every second: Steps {
+      if wiring.is_wired(power, from, middle, first.count)
+          and wiring.is_wired(power, middle, to, second.count) {
+        are_connected(power, from, to)
+      }
+    }
+  } by {
+    ways_add_up(power, from, middle, first.count, second.count)
+    connect(power, from, to, Steps { count: first.count + second.count })
+  }
+}
+
+// Two pieces that are newly merged are connected by way of the link, in one direction or the other.
+proof fn merge_is_real(
+  power: [List<Size>],
+  before: [Size],
+  after: [Size],
+  piece: Size,
+  neighbor: Size,
+) {
+  require before.size == power.size, after.size == power.size, piece < power.size
+  require are_mutual(power), power[piece].has(neighbor), are_real(power, before)
+  require every one in 0..after.size {
+    every other in 0..after.size {
+      if is_merged(after, one, other) {
+        is_merged(before, one, other)
+          or (is_merged(before, one, piece) and is_merged(before, neighbor, other))
+          or (is_merged(before, one, neighbor) and is_merged(before, piece, other))
+      }
+    }
+  }
+
+  claim are_real(power, after)
+
+  prove every one in 0..after.size {
+    every other in 0..after.size {
+      if is_merged(after, one, other) and not is_merged(before, one, other) {
+        are_connected(power, one, other)
+      }
+    }
+  } by {
+    (near, far) = if before[one] == before[piece] { (piece, neighbor) } else { (neighbor, piece) }
+    prove wiring.is_wired(power, near, near, 0)
+    connect(power, near, far, Steps { count: 1 })
+    connect_through(power, one, near, far)
+    connect_through(power, one, far, other)
+  }
+}
+
+proof fn merged_are_labels(power: [List<Size>], labels: [Size]) {
+  require labels.size == power.size, are_real(power, labels), are_merged(power, labels)
+
+  claim are_labels(power, labels)
+
+  prove every one in 0..power.size {
+    every other in 0..power.size {
+      every steps: Steps {
+        if wiring.is_wired(power, one, other, steps.count) { labels[one] == labels[other] }
+      }
+    }
+  } by {
+    way_keeps_label(power, labels, one, steps.count)
+  }
+}
+
+// By induction on the length of the way.
+proof fn way_keeps_label(power: [List<Size>], labels: [Size], from: Int, steps: Int) {
+  require labels.size == power.size, are_merged(power, labels), 0 <= from < power.size
+
+  claim every to in 0..power.size {
+    if wiring.is_wired(power, from, to, steps) { labels[from] == labels[to] }
+  }
+
+  if steps > 0 { way_keeps_label(power, labels, from, steps - 1) }
+}
