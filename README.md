@@ -59,7 +59,7 @@ C,1,0,255,0
 | 0 | All is well. |
 | 1 | The sketch or the picture has a mistake, and there's no output. |
 | 2 | The command line is wrong, a file can't be read as UTF-8, or the output can't be written. |
-| 3 | `load` printed its report, and a lamp is unpowered or a supply is overloaded. |
+| 3 | `load` printed its report, and a lamp is unpowered, a supply is overloaded or supplies are joined. |
 | 141 | The output's reader stopped early, as `head` does. There's no message, and `load` gives no verdict. |
 
 ## Sketches
@@ -98,7 +98,15 @@ The signal can't split. Put a feed in line, as above, or bring it in from the si
 C>oooooooo
 ```
 
-Each lamp is charged to the feed that's the fewest characters away along wiring that carries power. A tie goes to the feed that's first in the drawing.
+Each lamp is charged to the feed that's the fewest characters away along wiring that carries power. A tie goes to the feed that's first in the drawing. Ratings are currents, and a sketch has no voltages.
+
+Wiring two supplies' outputs together, as in `CAoooB`, can damage them. Supplies are *joined* when wiring that carries power connects a feed of one to a feed of another, even with no lamp on it. Several feeds of one supply are fine, and a controller, a `~` or a `!` parts two supplies. `load` ends its report with a line for each connected stretch of power wiring that joins supplies, and exits with 3:
+
+```
+JOINED: A at 6:2, B at 6:6
+```
+
+A line names each supply once, at its first feed on that stretch. Those feeds are in reading order, and the lines are in the order of their first feeds.
 
 ## Positions and pictures
 The *grid* is the drawing without the lines and columns that hold no lamp. A position's x and y count from 0 at its top left.

@@ -1,6 +1,7 @@
 // Charges each lamp to its nearest feed, and totals the load on each feed and each supply.
 part proofs/loads
 
+import ./joined_supplies
 import ./layout { Lamp }
 import ./legend { Supply }
 import ./nearest { Reach }
@@ -17,6 +18,7 @@ pub data Loads {
   feeds: List<FeedLoad>,
   supplies: List<SupplyLoad>,
   unpowered: List<Lamp>,
+  joined: List<joined_supplies.Group>,
 }
 
 spec fn is_charged_to(found: [Reach?], lamp: Lamp, feed: Size) -> Bool {
@@ -63,18 +65,31 @@ pub fn Loads.of(drawn: Sketch, lamps: [Lamp]) -> Loads {
     result.supplies.count(load => load.supply.name == feed.supply) == 1
   }
 
+  claim joined_supplies.are_groups(drawn.pieces, wiring.links(drawn.pieces, :power), result.joined)
+
+  // Two supplies that are wired together never pass the check.
+  claim every one in 0..drawn.pieces.size {
+    every other in 0..drawn.pieces.size {
+      if joined_supplies.clash(drawn.pieces, wiring.links(drawn.pieces, :power), one, other) {
+        not result.is_sound()
+      }
+    }
+  }
+
   // No load is lost or counted twice.
   claim result.supplies.sum(load => load.microamps) + result.unpowered.sum(lamp => lamp.kind.rating)
     == drawn.pieces.sum(piece => draw_of(piece))
 
-  found = nearest.feeds(drawn.pieces, wiring.links(drawn.pieces, :power))
+  power = wiring.links(drawn.pieces, :power)
+  joined = joined_supplies.find(drawn.pieces, power)
+  found = nearest.feeds(drawn.pieces, power)
   feeds = total_feeds(drawn.pieces, found, lamps)
   supplies = drawn.supplies.map(supply => total_supply(supply, feeds))
   unpowered = lamps.filter(lamp => found[lamp.piece] is none)
   proof lamps_add_up(drawn.pieces, lamps)
   proof feeds_add_up(drawn.pieces, found, lamps, feeds)
   proof supplies_add_up(drawn, feeds, supplies)
-  Loads { nearest: found, feeds, supplies, unpowered }
+  Loads { nearest: found, feeds, supplies, unpowered, joined }
 }
 
 fn total_feeds(pieces: [Piece], found: [Reach?], lamps: [Lamp]) -> List<FeedLoad> {
@@ -118,9 +133,15 @@ fn total_supply(supply: Supply, feeds: [FeedLoad]) -> SupplyLoad {
 
 pub fn SupplyLoad.is_overloaded(self) -> Bool { @microamps > @supply.rating }
 
-pub fn Loads.is_sound(self) -> Bool {
+pub fn Loads.has_enough_power(self) -> Bool {
   claim result
     == (@unpowered.size == 0 and every load in @supplies { load.microamps <= load.supply.rating })
 
   @unpowered.is_empty() and not @supplies.any(load => load.is_overloaded())
+}
+
+pub fn Loads.is_sound(self) -> Bool {
+  claim result == (@has_enough_power() and @joined.size == 0)
+
+  @has_enough_power() and @joined.is_empty()
 }

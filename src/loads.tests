@@ -8,7 +8,12 @@ fn loads_of(text: Str) -> Loads {
 test "each kind of lamp is charged at its own rating" {
   loads = loads_of(sketch_of(["CAo*-*B"]))
   expect loads.feeds.map(feed => feed.microamps) == [72_500, 12_500]
-  expect loads.is_sound()
+  expect loads.has_enough_power()
+}
+
+test "joined supplies fail the check, even if they have enough power" {
+  expect not loads_of(sketch_of(["CAo*-*B"])).is_sound()
+  expect loads_of(sketch_of(["CAo*~*B"])).is_sound()
 }
 
 test "a supply carries all of its feeds, even on other chains" {

@@ -24,7 +24,7 @@ Options is cli.Cli { command as "COMMAND" }
 
 const exit_refused: u8 = 1
 const exit_input_output: u8 = 2
-const exit_underpowered: u8 = 3
+const exit_power_fault: u8 = 3
 
 type Failure { exit_code: u8, message: Text }
   claim @exit_code != 0
@@ -79,7 +79,7 @@ fn run(command: Command) {
     }
   }
 
-  // An unpowered lamp or an overloaded supply never ends in success.
+  // Unpowered lamps, and supplies that are overloaded or joined, never end in success.
   claim if succeeds {
     every Loads.of(_, _) returned totals { totals.is_sound() }
   }
@@ -94,8 +94,8 @@ fn run(command: Command) {
       totals = Loads.of(drawn, plan.lamps())
       print(reports.load(totals))
       if not totals.is_sound() {
-        message = "{file.text()}: a lamp is unpowered or a supply is overloaded"
-        fail Failure { exit_code: exit_underpowered, message }
+        message = "{file.text()}: {reports.power_fault(totals)}"
+        fail Failure { exit_code: exit_power_fault, message }
       }
     }
     :map(file) => {

@@ -43,7 +43,7 @@ test "numbers lines up three chains, whatever their names" with scenarios {
 }
 
 test "load lists each feed and supply" with scenarios {
-  with_wall(["CAoo--B", " :", "Do*"], () => {
+  with_wall(["CAoo-~B", " :", "Do*"], () => {
     expect run_command("load wall") == printed("""
       feed  at          load  lamps  numbers
       A     11:2  0.192500 A      4  C:0-1 D:100-101
@@ -85,6 +85,122 @@ test "a range of unpowered lamps doesn't run on into the next chain" with scenar
       """)
     stderr = "lightstrip: dark: a lamp is unpowered or a supply is overloaded\n"
     expect run_command("load dark") == CommandResult { ..report, exit_code: 3, stderr }
+  })
+}
+
+test "load reports joined supplies, and exits with 3" with scenarios {
+  with_wall([], () => {
+    write_file(
+      "wall",
+      """
+        lamp o 60mA
+        supply A 120mA
+        supply B 60mA
+        controller C
+        drawing:
+        CAoooB
+        """,
+    )
+    report = printed("""
+      feed  at      load  lamps  numbers
+      A     6:2  0.120 A      2  C:0-1
+      B     6:6  0.060 A      1  C:2
+
+      supply     load   rating  status
+      A       0.120 A  0.120 A  0.000 A to spare
+      B       0.060 A  0.060 A  0.000 A to spare
+
+      JOINED: A at 6:2, B at 6:6
+      """)
+    stderr = "lightstrip: wall: supplies are joined\n"
+    expect run_command("load wall") == CommandResult { ..report, exit_code: 3, stderr }
+  })
+}
+
+test "load lists each joined stretch, after the other faults" with scenarios {
+  with_wall([], () => {
+    write_file(
+      "wall",
+      """
+        lamp o 60mA
+        supply A 1A
+        supply B 1A
+        supply F 100mA
+        controller C
+        drawing:
+               B
+               :
+        CAoAoooooFoo~oo
+
+        F=A
+        """,
+    )
+    report = printed("""
+      feed  at       load  lamps  numbers
+      B     7:8   0.120 A      2  C:3-4
+      A     9:2   0.060 A      1  C:0
+      A     9:4   0.120 A      2  C:1-2
+      F     9:10  0.180 A      3  C:5-7
+      F     11:1  0.000 A      0  none
+      A     11:3  0.000 A      0  none
+
+      supply     load   rating  status
+      A       0.180 A  1.000 A  0.820 A to spare
+      B       0.120 A  1.000 A  0.880 A to spare
+      F       0.180 A  0.100 A  OVERLOADED by 0.080 A
+
+      UNPOWERED: 2 lamps, needing 0.120 A
+        C:8-9 at 9:14
+
+      JOINED: B at 7:8, A at 9:2, F at 9:10
+      JOINED: F at 11:1, A at 11:3
+      """)
+    stderr =
+      "lightstrip: wall: a lamp is unpowered or a supply is overloaded, and supplies are joined\n"
+    expect run_command("load wall") == CommandResult { ..report, exit_code: 3, stderr }
+  })
+}
+
+test "supplies that a controller, a crossing or a ~ parts aren't joined" with scenarios {
+  with_wall([], () => {
+    write_file(
+      "wall",
+      """
+        lamp o 60mA
+        supply A 1A
+        supply B 1A
+        controller C
+        drawing:
+                B
+                :
+        B=CAooA-#-o~Boo
+                :
+                B
+        """,
+    )
+    expect run_command("load wall") == printed("""
+      feed  at       load  lamps  numbers
+      B     6:9   0.000 A      0  none
+      B     8:1   0.000 A      0  none
+      A     8:4   0.060 A      1  C:0
+      A     8:7   0.120 A      2  C:1-2
+      B     8:13  0.120 A      2  C:3-4
+      B     10:9  0.000 A      0  none
+
+      supply     load   rating  status
+      A       0.180 A  1.000 A  0.820 A to spare
+      B       0.120 A  1.000 A  0.880 A to spare
+      """)
+  })
+}
+
+test "the other commands ignore joined supplies" with scenarios {
+  with_wall(["CAoooB"], () => {
+    write_file("unfed", sketch_of(["C-ooo-"]))
+    write_file("flag", "rgb")
+    command = each("numbers wall", "map wall", "paint wall flag")
+    expect run_command(command)
+      == CommandResult { stdout: run_command(command.replace("wall", "unfed")).stdout }
   })
 }
 

@@ -153,6 +153,30 @@ fn Wall.nearest_feed(self, lamp: Laid) -> Cell? {
   }
 }
 
+// Lists the feeds that power can reach from this one, itself included, in reading order.
+fn Wall.feeds_wired_to(self, feed: Cell) -> List<Cell> {
+  var within = Set.of([Node { cell: feed }])
+  loop {
+    outward = @power.filter(((from, to)) => within.has(from) != within.has(to))
+    if outward.is_empty() {
+      return @feeds.filter(cell => within.has(Node { cell })).sorted()
+    }
+
+    for (from, to) in outward { within.extend([from, to]) }
+  }
+}
+
+// A wall has only two supplies, so a line names a stretch's first feed and the first of the
+// other's.
+fn Wall.joined_lines(self) -> List<Text> {
+  @feeds.sorted().filter_map(first => {
+    wired = @feeds_wired_to(first)
+    if wired[0] != first { return none }
+    other = try wired.first_where(feed => @symbols[feed] != @symbols[first])
+    "JOINED: {@symbols[first]} at {place_of(first)}, {@symbols[other]} at {place_of(other)}"
+  })
+}
+
 // Counts the columns to the left of a cell that have a lamp, and the rows above it.
 fn position_among(lamps: [Laid], cell: Cell) -> (Int, Int) {
   x = Set.of(lamps.map(lamp => lamp.cell.1)).count(column => column < cell.1)
@@ -271,6 +295,11 @@ fn check_load(wall: Wall) {
     exit_code = 3
   }
 
+  for line in wall.joined_lines() {
+    expected.push(line)
+    exit_code = 3
+  }
+
   printed = run_command("load wall")
   lines = printed.stdout.lines().filter(line => not line.is_blank())
   expect lines.map(line => line.words().list().join(" ")) == expected
@@ -334,6 +363,11 @@ test "the crowded walls have strips that cross, lamps that touch and two chains 
   expect walls.count(wall => wall.has_crossed_strips()) >= 20
   expect walls.count(wall => wall.drawn().contains("oo")) >= 20
   expect walls.count(wall => wall.lamps().any(lamp => lamp.controller == 'C')) >= 20
+}
+
+test "the crowded walls have no joined stretch, one and several" {
+  counts = crowded_walls().map(wall => min(wall.joined_lines().size, 2))
+  for count in 0..=2 { expect counts.count(found => found == count) >= 5 }
 }
 
 test "crowded walls are read as they were laid" with scenarios {

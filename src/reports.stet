@@ -1,6 +1,7 @@
 // What the commands print for people to read.
 import unicode
 import ./current
+import ./joined_supplies { Group }
 import ./layout { Chain, Lamp, Layout }
 import ./loads { FeedLoad, Loads, SupplyLoad }
 
@@ -55,7 +56,16 @@ pub fn load(totals: Loads) -> Text {
   if not totals.feeds.is_empty() { sections.push(feed_table(totals.feeds)) }
   if not totals.supplies.is_empty() { sections.push(supply_table(totals.supplies)) }
   if not totals.unpowered.is_empty() { sections.push(unpowered_list(totals.unpowered)) }
+  if not totals.joined.is_empty() { sections.push(joined_list(totals.joined)) }
   sections.join("\n")
+}
+
+// Says why the power didn't pass its check.
+pub fn power_fault(totals: Loads) -> Text {
+  var causes = List<Text>()
+  if not totals.has_enough_power() { causes.push("a lamp is unpowered or a supply is overloaded") }
+  if not totals.joined.is_empty() { causes.push("supplies are joined") }
+  causes.join(", and ")
 }
 
 fn feed_table(feeds: [FeedLoad]) -> Text {
@@ -90,6 +100,16 @@ fn unpowered_list(lamps: [Lamp]) -> Text {
   needed = current.text(loads.total(lamps))
   var output = "UNPOWERED: {lamps.size.with_noun("lamp", "lamps")}, needing {needed}\n"
   for run in runs(lamps) { output.add("  {run.label()} at {run.first.place}\n") }
+  output
+}
+
+fn joined_list(groups: [Group]) -> Text {
+  var output = ""
+  for group in groups {
+    feeds = group.map(feed => "{feed.supply} at {feed.place}")
+    output.add("JOINED: {feeds.join(", ")}\n")
+  }
+
   output
 }
 

@@ -18,6 +18,13 @@ grep -q '^C  *1000000  0-999999$' out
 "$PROGRAM" load wall > out
 grep -q '^A  *60000.000 A  60000.000 A  0.000 A to spare$' out
 
+# Every other row is now fed by a second supply.
+{ echo 'supply B 60000A'; sed 's/^A/B/' wall; } > joined
+code=0
+"$PROGRAM" load joined > out 2> err || code=$?
+test "$code" = 3
+test "$(grep JOINED out)" = 'JOINED: A at 7:1002, B at 9:1'
+
 "$PROGRAM" map wall > out
 test "$(tail -n 1 out)" = C,999999,0,999,2004,2
 
