@@ -126,16 +126,19 @@ rrrrmmbb
 ## What's proved, and what's tested
 The proofs start once the files have been read, from the drawing's pieces and the picture's colors.
 - **Joins.** Two pieces are joined, for the signal or for power, just when they're neighbors, both carry it, and each connects on the side that faces the other.
-- **Chains.** Each controller has one chain, which follows the signal wiring to its end. It never splits, loops or meets another chain. It never enters an arrow by its tip, or leaves one any other way. Every lamp is on exactly one chain. The wiring is refused only if it breaks one of these rules.
+- **Chains.** Each controller has one chain, which follows the signal wiring to its end. It never splits, loops or meets another chain. It never enters an arrow by its tip, or leaves one any other way. Every lamp is on exactly one chain.
+- **Arrows.** Every arrow is on a chain, and one that ends a chain points the way that the signal runs. The check of these two rules gives the first arrow that breaks either. The wiring is refused only if it breaks one of them, or a rule for chains.
 - **Numbers.** A chain's lamps are numbered consecutively in the signal's order, and nothing else uses a number. No two lamps have the same controller and number.
 - **Order.** `load`, `map` and `paint` work from a list that has each lamp once. For `map` and `paint` it's in wiring order, with the chains in the order that their controllers are drawn.
 - **Positions.** The grid has just the lines and columns that hold a lamp, in order, and a lamp's position is its own line and column there. No two lamps share one.
 - **Feeds.** Each lamp is charged to its nearest feed along the power wiring, or to the first in the drawing if there's a tie. It's counted as unpowered just when no feed is wired to it.
-- **Loads.** A feed's load is the sum of its lamps' ratings. Each feed's supply is listed once, with the sum of its feeds' loads. The supplies' loads and what's unpowered add up to the ratings of all the lamps drawn. The power passes its check just when no lamp is unpowered and no supply is over its rating, and `load` can't exit with 0 otherwise.
+- **Loads.** A feed's load is the sum of its lamps' ratings. Each feed's supply is listed once, with the sum of its feeds' loads. The supplies' loads and what's unpowered add up to the ratings of all the lamps drawn.
+- **Joined supplies.** A stretch of power wiring is listed, once, just when it has feeds of two or more supplies. Its entry has just the first feed there of each, with its supply and place, and the feeds and the entries are in reading order.
+- **The verdict.** The power passes its check just when no lamp is unpowered, no supply is over its rating and no supplies are joined, and `load` can't exit with 0 otherwise.
 - **Colors.** A picture is painted just when it has the grid's size and a color for every lamp. Each lamp gets the color at its position, in its own channel order.
 - **Results.** No result is printed for a sketch or a picture that's refused. A command exits with 0 only if it took all of its steps and passed their result on to be printed.
 
-Joining, numbering and placing the lamps can't crash, short of running out of memory or a line or column near 2^63, and nor can painting. That the rest doesn't crash is only tested, so the proofs about feeds and loads cover the runs that don't.
+Joining the pieces, checking the arrows, and numbering and placing the lamps can't crash, short of running out of memory or a line or column near 2^63, and nor can painting. That the rest doesn't crash is only tested, so the proofs about feeds, loads and joined supplies cover the runs that don't.
 
 These are also only tested:
 - Reading the files: the declarations and ratings, which piece or color each character stands for and where it is, and that well-formed files are read. Every pair of neighboring characters is tried against the table above.
