@@ -30,9 +30,6 @@ pub fn label(pieces: [Piece], power: Links) -> List<Size> {
   proof links_are_mutual(pieces, power)
   var sets = UnionFind.new()
   for piece, neighbors in power {
-    invariant are_real(power, roots(sets, power.size))
-    invariant are_merged(power[..piece], roots(sets, power.size))
-
     for done, neighbor in neighbors {
       invariant are_real(power, roots(sets, power.size))
       invariant are_merged(power[..piece], roots(sets, power.size))

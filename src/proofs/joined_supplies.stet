@@ -55,9 +55,7 @@ proof fn stretches_are_groups(
   require stretches.are_labels(power, labels), are_first_feeds(pieces, labels, feeds, pieces.size)
   require are_grouped(labels, feeds, groups)
 
-  claim every group in groups { is_group(pieces, power, group) } by {
-    stretch_is_group(pieces, power, labels, feeds, group)
-  }
+  claim every group in groups { is_group(pieces, power, group) }
 
   claim every one in 0..pieces.size {
     every other in 0..pieces.size {
@@ -77,17 +75,4 @@ proof fn stretches_are_groups(
       prove found.size >= 2 and are_connected(power, found[0].piece, one)
     }
   }
-}
-
-proof fn stretch_is_group(
-  pieces: [Piece],
-  power: [List<Size>],
-  labels: [Size],
-  feeds: [Feed],
-  group: [Feed],
-) {
-  require stretches.are_labels(power, labels), are_first_feeds(pieces, labels, feeds, pieces.size)
-  require has_one_label(labels, feeds, group)
-
-  claim is_group(pieces, power, group)
 }

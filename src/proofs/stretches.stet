@@ -38,6 +38,7 @@ proof fn links_are_mutual(pieces: [Piece], power: [List<Size>]) {
 
   claim are_mutual(power)
 
+  // A listed neighbor is joined to the piece, and being joined goes both ways.
   prove every piece in 0..power.size {
     every neighbor in power[piece] {
       neighbor < power.size and any back in power[neighbor] { back == piece }
@@ -80,7 +81,6 @@ proof fn connect_through(power: [List<Size>], from: Int, middle: Int, to: Int) {
     }
   } by {
     ways_add_up(power, from, middle, first.count, second.count)
-    connect(power, from, to, Steps { count: first.count + second.count })
   }
 }
 
