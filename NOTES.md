@@ -9,6 +9,9 @@
 6. Every lamp gets the color at its own position in the picture, and the values come out in wiring order.
 7. In a sketch that's accepted, the signal reaches every arrow, and either leaves by its tip or ends there running the way that it points.
 8. Supplies are reported as joined just when power wiring connects them, and `load` never exits with 0 then.
+9. Every powered lamp's voltage counts each lamp that shares any of its way, once on each shared character.
+10. `drop` never exits with 0 if anything is low, high or hot, or `load` fails.
+11. Only `drop` needs `volts`, `resistance` and `limit` lines, and correct ones change no other command's answer.
 
 ## Other rules
 - A sketch is refused if its signal loops, two controllers share a chain, a controller is drawn twice, the strip leaves an arrow by any side but its tip, or it has no lamps. Only the first mistake that's found is reported.
@@ -20,6 +23,14 @@
 - What's declared needn't be drawn. A supply with no feeds is listed with no load.
 - A declared character is one column wide, isn't one that draws wiring, and is declared once. A tab inside a drawing is refused.
 - A rating is a whole number of microamps, and nothing is rounded. A load that equals its supply's rating isn't an overload, and no safety margin is added.
-- Only `load` looks at the power, so the other commands work on a sketch with no feeds.
+- Only `load` and `drop` look at the power, so the other commands work on a sketch with no feeds.
+- Mistakes are looked for in the lines that declare characters, then in the `volts`, `resistance` and `limit` lines from the top, and then in the drawing.
+- A voltage, resistance, length or area has no sign or exponent. Its limits are on the number as it's written, so `20000mohm` and `5.0000V` are refused, though `20ohm` and `5V` are fine. A `limit` is read like a rating.
+- A lamp with one voltage, or a supply with two, is malformed. A character that's named twice on one line repeats its setting.
+- Each character has its own settings, so `#` takes none from `-` or `|`, and `>` none from `<`.
+- `drop` asks for the settings of an unpowered lamp and of a feed with no lamps, but not of a character that isn't drawn. `0ohm` counts as a resistance.
+- An unpowered lamp draws nothing, so it's never hot. A voltage that's shown as `0.000 V` is still compared as the negative number that it is.
+- DIM TO allows for every character that's over its limit, and not just those that HOT names.
+- `drop`'s message on standard error gives `load`'s causes, and then low, high and hot, each only if it applies.
 - A picture is never scaled or cropped. Its blank lines are skipped, a color where there's no lamp is ignored, and a lamp with no color is a mistake.
 - A picture may redeclare a standard color, and may write a color with a leading `#`.
