@@ -57,7 +57,8 @@ spec fn is_numbered(pieces: [Piece], chain: Chain) -> Bool {
 
 spec fn is_as_drawn(pieces: [Piece], lamp: Lamp) -> Bool {
   lamp.piece < pieces.size
-    and pieces[lamp.piece] == Piece { place: lamp.place, part: :lamp(lamp.kind) }
+    and pieces[lamp.piece].place == lamp.place
+    and pieces[lamp.piece].part == :lamp(lamp.kind)
 }
 
 spec fn is_lamp(pieces: [Piece], piece: Size) -> Bool {

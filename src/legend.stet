@@ -1,6 +1,7 @@
 // What each character in a drawing stands for. The wiring is built in, and the lines above the
 // drawing declare its lamps, supplies and controllers.
 import ./current { Rating }
+import ./properties
 import ./source { Direction, Mistake, Place }
 
 // The order in which a lamp expects its red, green and blue values.
@@ -76,6 +77,7 @@ pub fn Legend.supplies(self) -> List<Supply> {
 pub fn parse(lines: [Str]) -> Legend {
   var declared = Map<Char, Part>()
   source.each_declaration(lines, (place, words) => {
+    if properties.is_keyword(words[0]) { return }
     (symbol, part) = parse_declaration(words, place)
     if wiring_parts(symbol) is not none {
       fail Mistake { place, message: "'{symbol}' draws wiring, so choose another character" }
@@ -97,9 +99,11 @@ table Keyword | example: Str {
   controller  | "'controller C' or 'controller C from 100'"
 }
 
+const first_words = "'lamp', 'supply', 'controller', 'volts', 'resistance', 'limit' or 'drawing:'"
+
 fn parse_declaration(words: [Str], place: Place) -> (Char, Part) {
   keyword = Keyword.from_name(words[0])
-    else fail Mistake { place, message: "expected 'lamp', 'supply', 'controller' or 'drawing:'" }
+    else fail Mistake { place, message: "expected {first_words}" }
   malformed = Mistake { place, message: "expected a line like {keyword.example}" }
   name = source.parse_symbol(words.get(1) else fail malformed, place)
   part: Part = match (keyword, words[2..]) {
@@ -116,7 +120,7 @@ fn parse_declaration(words: [Str], place: Place) -> (Char, Part) {
   (name, part)
 }
 
-fn parse_rating(word: Str, place: Place) -> Rating {
+pub fn parse_rating(word: Str, place: Place) -> Rating {
   current.parse(word)
     else fail Mistake { place, message: "'{word}' isn't a current, such as 60mA or 2.5A" }
 }

@@ -39,7 +39,8 @@ test "a symbol fills one column" {
 }
 
 test "a malformed declaration says what was expected" {
-  expect refusal("bulb o 1A") == "1:1: expected 'lamp', 'supply', 'controller' or 'drawing:'"
+  expect refusal("bulb o 1A")
+    == "1:1: expected 'lamp', 'supply', 'controller', 'volts', 'resistance', 'limit' or 'drawing:'"
   expect refusal(each("supply", "supply A", "supply A 1 A"))
     == "1:1: expected a line like 'supply A 10A'"
   expect refusal("lamp o 60") == "1:1: '60' isn't a current, such as 60mA or 2.5A"

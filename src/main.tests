@@ -304,3 +304,29 @@ test "a bad command line or an unreadable file exits with 2" with scenarios {
     expect run_command("numbers binary").exit_code == 2
   })
 }
+
+test "volts, resistances and limits don't change what the other commands print" with scenarios {
+  with_wall(["CAooo"], () => {
+    write_file("flag", "rgb")
+    command = each("numbers wall", "load wall", "map wall", "paint wall flag")
+    before = run_command(command)
+    declared = sketch_of(["CAooo"])
+      .replace("\nsupply A", "volts A 24V\nsupply A")
+      .replace("\ncontroller C", "limit o 1mA\ncontroller C")
+      .replace("\ndrawing:", "resistance o 100ohm\ndrawing:")
+    write_file("wall", declared)
+    expect run_command(command) == CommandResult { stdout: before.stdout }
+  })
+}
+
+test "every command refuses a resistance for what carries no power" with scenarios {
+  with_wall([], () => {
+    write_file(
+      "wall",
+      "lamp o 60mA\nsupply A 1A\ncontroller C\nresistance -~ 10mohm\ndrawing:\nCAoooo",
+    )
+    write_file("flag", "rrrr")
+    expect run_command(each("numbers wall", "load wall", "map wall", "paint wall flag"))
+      == CommandResult { exit_code: 1, stderr: "lightstrip: wall:4:1: '~' carries no power\n" }
+  })
+}

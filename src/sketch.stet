@@ -1,11 +1,16 @@
 // Reads a sketch: a legend, the line "drawing:", and then the drawing.
 import ./legend { Legend, Part, Supply }
+import ./properties { Properties }
 import ./source { Mistake, Place }
 
-pub data Piece { place: Place, part: Part }
+pub data Piece { place: Place, symbol: Char, part: Part }
 
 // The pieces are in reading order, and other modules name a piece by its index.
-pub type Sketch { pub readonly supplies: List<Supply>, pub readonly pieces: List<Piece> }
+pub type Sketch {
+  pub readonly supplies: List<Supply>,
+  pub readonly pieces: List<Piece>,
+  pub readonly properties: Properties,
+}
   claim are_in_reading_order(@pieces) and are_apart(@pieces)
   claim has_each_controller_once(@pieces)
   claim every piece in @pieces {
@@ -51,13 +56,14 @@ pub fn parse(text: Str) -> Sketch {
   heading = source.find_heading(lines, "drawing:")
     else fail Mistake { message: "expected a line that says 'drawing:', above the drawing" }
   symbols = legend.parse(lines[..heading])
+  declared = properties.parse(lines[..heading], symbols)
   pieces = parse_drawing(lines, heading + 1, symbols)
   if not pieces.any(piece => piece.part is :lamp(_)) {
     fail Mistake { message: "the drawing has no lamps" }
   }
 
   check_controllers(pieces)
-  Sketch { supplies: symbols.supplies(), pieces }
+  Sketch { supplies: symbols.supplies(), pieces, properties: declared }
 }
 
 fn parse_drawing(lines: [Str], first_row: Size, symbols: Legend) -> List<Piece> {
@@ -80,9 +86,9 @@ fn parse_drawing(lines: [Str], first_row: Size, symbols: Legend) -> List<Piece> 
       spec before = pieces
       parts = parts_at(symbols, symbol, place)
       for added, part in parts {
-        invariant pieces == before + parts[..added].map(each => Piece { place, part: each })
+        invariant pieces == before + parts[..added].map(each => Piece { place, symbol, part: each })
 
-        pieces.push(Piece { place, part })
+        pieces.push(Piece { place, symbol, part })
       }
     }
   }

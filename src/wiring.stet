@@ -60,7 +60,7 @@ pub spec fn is_wired(power: [List<Size>], from: Int, to: Int, steps: Int) -> Boo
   }
 }
 
-table carries(part: Part, circuit: Circuit) -> Bool {
+pub table carries(part: Part, circuit: Circuit) -> Bool {
   :wire(_, :power_only)  | :signal => false
   :wire(_, :signal_only) | :power  => false
   :controller(_)         | :power  => false
