@@ -18,6 +18,11 @@ pub fn sketch_of(rows: [Str]) -> Text {
   "{header}\n{rows.join("\n")}\n"
 }
 
+// Makes a sketch like `sketch_of`'s, with these settings too. Its drawing begins on line 31.
+pub fn sketch_with(settings: [Str], rows: [Str]) -> Text {
+  "{settings.map(line => "{line}\n").join("")}{"\n".repeat(20 - settings.size)}{sketch_of(rows)}"
+}
+
 // Returns the place and the message of the mistake that `attempt` fails with.
 pub fn refusal<T>(attempt: fn() -> T fails Mistake) -> Text {
   _ = attempt() catch mistake {

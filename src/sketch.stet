@@ -1,6 +1,6 @@
 // Reads a sketch: a legend, the line "drawing:", and then the drawing.
 import ./legend { Legend, Part, Supply }
-import ./properties { Properties }
+import ./properties { Properties, Settings }
 import ./source { Mistake, Place }
 
 pub data Piece { place: Place, symbol: Char, part: Part }
@@ -50,6 +50,8 @@ pub spec fn has_each_controller_once(pieces: [Piece]) -> Bool {
     }
   }
 }
+
+pub fn Sketch.settings(self, piece: Size) -> Settings { @properties.get(@pieces[piece].symbol) }
 
 pub fn parse(text: Str) -> Sketch {
   lines = text.lines()
