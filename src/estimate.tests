@@ -1,12 +1,9 @@
 import ./helpers { sketch_with }
-import ./nearest
-import ./wiring
 
 fn readings(settings: [Str], rows: [Str]) -> List<Reading> {
   drawn = sketch.parse(sketch_with(settings, rows))
-  power = wiring.links(drawn.pieces, :power)
-  paths = Ways.of(power, nearest.feeds(drawn.pieces, power))
-  Estimate.of(drawn, layout.Layout.of(drawn).lamps(), paths).readings.filter_map(reading => reading)
+  found = nearest.feeds(drawn.pieces, wiring.links(drawn.pieces, :power))
+  Estimate.of(drawn, layout.Layout.of(drawn).lamps(), found).readings.filter_map(reading => reading)
 }
 
 // Lists the powered lamps' voltages in reading order. Each lamp adds an ohm, and A gives 5 V.

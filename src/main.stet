@@ -2,6 +2,8 @@
 import cli
 import io
 import system
+import ./drops { Drops }
+import ./estimate { Estimate }
 import ./exports
 import ./layout { Layout }
 import ./loads { Loads }
@@ -17,6 +19,7 @@ data Options { command: Command }
 type Command =
   | numbers(sketch: cli.File)                   // show the number that each lamp answers to
   | load(sketch: cli.File)                      // total the load on each feed and supply
+  | drop(sketch: cli.File)                      // estimate the voltage drop and each wire's current
   | map(sketch: cli.File)                       // write each lamp's position, as CSV
   | paint(sketch: cli.File, picture: cli.File)  // write a picture's colors in wiring order, as CSV
 
@@ -35,10 +38,12 @@ fn parse_file<T: Owned>(file: cli.File, parse: fn(Str) -> T fails Mistake) -> T 
     fail Failure { exit_code: exit_input_output, message: "{error.unquoted()}" }
   }
 
-  parse(text) catch mistake {
-    suffix = if mistake.place is some(place) { ":{place}" } else { "" }
-    fail Failure { exit_code: exit_refused, message: "{file.text()}{suffix}: {mistake.message}" }
-  }
+  parse(text) catch mistake { fail refusal(file, mistake) }
+}
+
+fn refusal(file: cli.File, mistake: Mistake) -> Failure {
+  suffix = if mistake.place is some(place) { ":{place}" } else { "" }
+  Failure { exit_code: exit_refused, message: "{file.text()}{suffix}: {mistake.message}" }
 }
 
 fn read_sketch(file: cli.File) -> (Sketch, Layout) {
@@ -74,6 +79,7 @@ fn run(command: Command) {
     match command {
       :numbers(_) => last reports.numbers returned report and print(report) returned _
       :load(_) => last reports.load returned report and print(report) returned _
+      :drop(_) => last reports.drop returned report and print(report) returned _
       :map(_) => last exports.position_map returned rows and print(rows) returned _
       :paint(_, _) => last exports.color_values returned rows and print(rows) returned _
     }
@@ -95,6 +101,18 @@ fn run(command: Command) {
       print(reports.load(totals))
       if not totals.is_sound() {
         message = "{file.text()}: {reports.power_fault(totals)}"
+        fail Failure { exit_code: exit_power_fault, message }
+      }
+    }
+    :drop(file) => {
+      (drawn, plan) = read_sketch(file)
+      lamps = plan.lamps()
+      totals = Loads.of(drawn, lamps)
+      sums = Estimate.of(drawn, lamps, totals.nearest) catch mistake { fail refusal(file, mistake) }
+      found = Drops.of(sums, lamps, totals.feeds)
+      print(reports.drop(totals, found))
+      if not (totals.is_sound() and found.is_sound()) {
+        message = "{file.text()}: {reports.drop_fault(totals, found)}"
         fail Failure { exit_code: exit_power_fault, message }
       }
     }

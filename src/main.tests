@@ -257,10 +257,11 @@ test "a picture of the wrong size prints no values" with scenarios {
 
 test "a wiring mistake prints its place, and no result" with scenarios {
   with_wall(["Coo<oo"], () => {
-    expect run_command(each("numbers wall", "load wall", "map wall")) == CommandResult {
-      exit_code: 1,
-      stderr: "lightstrip: wall:11:4: the signal enters this strip against its arrow\n",
-    }
+    expect run_command(each("numbers wall", "load wall", "drop wall", "map wall"))
+      == CommandResult {
+        exit_code: 1,
+        stderr: "lightstrip: wall:11:4: the signal enters this strip against its arrow\n",
+      }
   })
 }
 
@@ -276,7 +277,7 @@ test "every command refuses an arrow that checks nothing" with scenarios {
   )
   with_wall([drawing], () => {
     write_file("flag", "rrrr")
-    for command in ["numbers wall", "load wall", "map wall", "paint wall flag"] {
+    for command in ["numbers wall", "load wall", "drop wall", "map wall", "paint wall flag"] {
       expect run_command(command)
         == CommandResult { exit_code: 1, stderr: "lightstrip: wall:{place}: {message}\n" }
     }
@@ -326,7 +327,114 @@ test "every command refuses a resistance for what carries no power" with scenari
       "lamp o 60mA\nsupply A 1A\ncontroller C\nresistance -~ 10mohm\ndrawing:\nCAoooo",
     )
     write_file("flag", "rrrr")
-    expect run_command(each("numbers wall", "load wall", "map wall", "paint wall flag"))
-      == CommandResult { exit_code: 1, stderr: "lightstrip: wall:4:1: '~' carries no power\n" }
+    expect run_command(
+      each("numbers wall", "load wall", "drop wall", "map wall", "paint wall flag")
+    ) == CommandResult { exit_code: 1, stderr: "lightstrip: wall:4:1: '~' carries no power\n" }
   })
+}
+
+fn expect_drop(wall: Str, expected: CommandResult) {
+  with_wall([], () => {
+    write_file("wall", wall)
+    expect run_command("drop wall") == expected
+  })
+}
+
+fn faulty(lines: Str, causes: Str) -> CommandResult {
+  CommandResult { ..printed(lines), exit_code: 3, stderr: "lightstrip: wall: {causes}\n" }
+}
+
+test "drop passes a strip that's right at its limits" with scenarios {
+  wall = """
+    volts o 4.4V 5V
+    resistance o 1000mohm
+    limit oA 240mA
+    volts A 5V
+    lamp o 60mA GRB
+    lamp x 20mA
+    supply A 1A
+    controller C from 1
+    drawing:
+    CA>oooooooo-A
+    """
+  report = """
+    feed  at        load  lamps  numbers
+    A     10:2   0.240 A      4  C:1-4
+    A     10:13  0.240 A      4  C:5-8
+
+    supply     load   rating  status
+    A       0.480 A  1.000 A  0.520 A to spare
+
+    feed  at      lowest  lamp
+    A     10:2   4.400 V  C:4
+    A     10:13  4.400 V  C:5
+    """
+  expect_drop(wall, printed(report))
+}
+
+test "drop takes the way with the fewest characters, whatever its resistance" with scenarios {
+  wall = """
+    lamp o 1A
+    supply A 10A
+    controller C
+    volts A 5V
+    volts o 4.5V 5.5V
+    resistance o 0.01ohm
+    resistance = 0.2ohm
+    resistance - 0.05ohm
+    drawing:
+      A=+
+      : :
+    C-o-oo
+    """
+  report = """
+    feed  at       load  lamps  numbers
+    A     10:3  3.000 A      3  C:0-2
+
+    supply     load    rating  status
+    A       3.000 A  10.000 A  7.000 A to spare
+
+    feed  at     lowest  lamp
+    A     10:3  4.570 V  C:2
+    """
+  expect_drop(wall, printed(report))
+}
+
+test "drop refuses a lamp that has no resistance" with scenarios {
+  wall = """
+    lamp o 60mA
+    lamp x 20mA
+    supply A 1A
+    controller C
+    volts A 5V
+    volts ox 4.5V 5.5V
+    resistance o 15mohm
+    drawing:
+    CAooxx
+    """
+  stderr = "lightstrip: wall:9:5: 'x' has no resistance, so add a line like 'resistance x 15mohm'\n"
+  expect_drop(wall, CommandResult { exit_code: 1, stderr })
+}
+
+test "drop adds nothing to load's report if no lamp is powered" with scenarios {
+  wall = "lamp o 1A\ncontroller C\nvolts o 4V 5V\nresistance o 1ohm\nlimit o 0A\ndrawing:\nCo"
+  report = "UNPOWERED: 1 lamp, needing 1.000 A\n  C:0 at 7:2"
+  expect_drop(wall, faulty(report, "a lamp is unpowered or a supply is overloaded"))
+}
+
+test "drop reports lamps whose supply is too high, which dimming doesn't help" with scenarios {
+  wall = "lamp o 1A\nsupply A 2A\ncontroller C\nvolts A 6V\nvolts o 3V 5V\nresistance o 1ohm\ndrawing:\nCAoo"
+  report = """
+    feed  at      load  lamps  numbers
+    A     8:2  2.000 A      2  C:0-1
+
+    supply     load   rating  status
+    A       2.000 A  2.000 A  0.000 A to spare
+
+    feed  at    lowest  lamp
+    A     8:2  3.000 V  C:1
+
+    HIGH: C:0-1 at 8:3
+    """
+  expect_drop(wall, faulty(report, "a lamp's voltage is too high"))
 }

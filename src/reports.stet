@@ -1,9 +1,11 @@
 // What the commands print for people to read.
 import unicode
 import ./current
+import ./drops { Drops, Lowest }
 import ./joined_supplies { Group }
 import ./layout { Chain, Lamp, Layout }
 import ./loads { FeedLoad, Loads, SupplyLoad }
+import ./units
 
 // Lists the chains, and then shows each lamp's number at its position.
 pub fn numbers(plan: Layout) -> Text {
@@ -110,6 +112,39 @@ fn joined_list(groups: [Group]) -> Text {
     output.add("JOINED: {feeds.join(", ")}\n")
   }
 
+  output
+}
+
+pub fn drop(totals: Loads, found: Drops) -> Text {
+  var sections: List<Text> = [load(totals)]
+  if not found.lowest.is_empty() { sections.push(lowest_table(found.lowest)) }
+  if not found.is_sound() { sections.push(fault_list(found)) }
+  sections.join("\n")
+}
+
+// Says why the power didn't pass `drop`'s checks, which include `load`'s.
+pub fn drop_fault(totals: Loads, found: Drops) -> Text {
+  var causes = List<Text>()
+  if not totals.is_sound() { causes.push(power_fault(totals)) }
+  if not found.low.is_empty() { causes.push("a lamp's voltage is too low") }
+  if not found.high.is_empty() { causes.push("a lamp's voltage is too high") }
+  causes.join(", and ")
+}
+
+fn lowest_table(feeds: [Lowest]) -> Text {
+  var rows: List<List<Text>> = [["feed", "at", "lowest", "lamp"]]
+  for feed in feeds {
+    label = "{feed.lamp.controller}:{feed.lamp.number}"
+    rows.push(["{feed.supply}", "{feed.place}", units.voltage_text(feed.picovolts), label])
+  }
+
+  unicode.format_table(rows, [:left, :left, :right])
+}
+
+fn fault_list(found: Drops) -> Text {
+  var output = ""
+  for run in runs(found.low) { output.add("LOW: {run.label()} at {run.first.place}\n") }
+  for run in runs(found.high) { output.add("HIGH: {run.label()} at {run.first.place}\n") }
   output
 }
 
