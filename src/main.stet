@@ -109,7 +109,7 @@ fn run(command: Command) {
       lamps = plan.lamps()
       totals = Loads.of(drawn, lamps)
       sums = Estimate.of(drawn, lamps, totals.nearest) catch mistake { fail refusal(file, mistake) }
-      found = Drops.of(sums, lamps, totals.feeds)
+      found = Drops.of(drawn, lamps, totals, sums)
       print(reports.drop(totals, found))
       if not (totals.is_sound() and found.is_sound()) {
         message = "{file.text()}: {reports.drop_fault(totals, found)}"

@@ -438,3 +438,114 @@ test "drop reports lamps whose supply is too high, which dimming doesn't help" w
     """
   expect_drop(wall, faulty(report, "a lamp's voltage is too high"))
 }
+
+test "drop lists low, high and hot, and how far to dim" with scenarios {
+  wall = """
+    lamp o 60mA
+    supply A 1A
+    supply B 1A
+    controller C
+    volts A 5V
+    volts B 12V
+    volts o 4.5V 5.5V
+    resistance o 1ohm
+    limit o 200mA
+    drawing:
+    CAoooo~Bo
+    """
+  report = """
+    feed  at       load  lamps  numbers
+    A     11:2  0.240 A      4  C:0-3
+    B     11:8  0.060 A      1  C:4
+
+    supply     load   rating  status
+    A       0.240 A  1.000 A  0.760 A to spare
+    B       0.060 A  1.000 A  0.940 A to spare
+
+    feed  at      lowest  lamp
+    A     11:2   4.400 V  C:3
+    B     11:8  11.940 V  C:4
+
+    LOW: C:2-3 at 11:5
+    HIGH: C:4 at 11:9
+    HOT: 11:3 carries 0.240 A, limit 0.200 A
+    DIM TO: 83%
+    """
+  expect_drop(
+    wall,
+    faulty(
+      report,
+      "a lamp's voltage is too low, and a lamp's voltage is too high, and the wiring runs hot",
+    ),
+  )
+}
+
+test "drop counts a feed's lead and copper cable" with scenarios {
+  wall = """
+    lamp o 1A
+    supply A 10A
+    controller C
+    volts A 12V
+    volts o 11V 13V
+    resistance o 15mohm
+    resistance A 2m 1.5mm2
+    resistance =: 0.5m 0.75mm2
+    limit =: 4A
+    drawing:
+        A
+        :
+        :
+    C>ooooo
+    """
+  report = """
+    feed  at       load  lamps  numbers
+    A     11:5  5.000 A      5  C:0-4
+
+    supply     load    rating  status
+    A       5.000 A  10.000 A  5.000 A to spare
+
+    feed  at      lowest  lamp
+    A     11:5  11.413 V  C:0
+
+    HOT: 12:5 carries 5.000 A, limit 4.000 A
+    DIM TO: 80%
+    """
+  expect_drop(wall, faulty(report, "the wiring runs hot"))
+}
+
+test "drop keeps load's faults, and a run of low lamps may span feeds" with scenarios {
+  wall = """
+    lamp o 1A
+    supply A 5A
+    supply B 5A
+    controller C
+    volts AB 5V
+    volts o 1.5V 5.5V
+    resistance o 1ohm
+    drawing:
+    CAooooooB~oo
+    """
+  report = """
+    feed  at      load  lamps  numbers
+    A     9:2  3.000 A      3  C:0-2
+    B     9:9  3.000 A      3  C:3-5
+
+    supply     load   rating  status
+    A       3.000 A  5.000 A  2.000 A to spare
+    B       3.000 A  5.000 A  2.000 A to spare
+
+    UNPOWERED: 2 lamps, needing 2.000 A
+      C:6-7 at 9:11
+
+    JOINED: A at 9:2, B at 9:9
+
+    feed  at    lowest  lamp
+    A     9:2  0.000 V  C:2
+    B     9:9  0.000 V  C:3
+
+    LOW: C:1-4 at 9:4
+    DIM TO: 58%
+    """
+  load_causes = "a lamp is unpowered or a supply is overloaded, and supplies are joined"
+  expect_drop(wall, faulty(report, "{load_causes}, and a lamp's voltage is too low"))
+}

@@ -128,6 +128,7 @@ pub fn drop_fault(totals: Loads, found: Drops) -> Text {
   if not totals.is_sound() { causes.push(power_fault(totals)) }
   if not found.low.is_empty() { causes.push("a lamp's voltage is too low") }
   if not found.high.is_empty() { causes.push("a lamp's voltage is too high") }
+  if not found.hot.is_empty() { causes.push("the wiring runs hot") }
   causes.join(", and ")
 }
 
@@ -145,6 +146,12 @@ fn fault_list(found: Drops) -> Text {
   var output = ""
   for run in runs(found.low) { output.add("LOW: {run.label()} at {run.first.place}\n") }
   for run in runs(found.high) { output.add("HIGH: {run.label()} at {run.first.place}\n") }
+  for spot in found.hot {
+    carried = current.text(spot.microamps)
+    output.add("HOT: {spot.place} carries {carried}, limit {current.text(spot.limit)}\n")
+  }
+
+  if found.dim_to is some(percentage) { output.add("DIM TO: {percentage}%\n") }
   output
 }
 
