@@ -549,3 +549,26 @@ test "drop keeps load's faults, and a run of low lamps may span feeds" with scen
   load_causes = "a lamp is unpowered or a supply is overloaded, and supplies are joined"
   expect_drop(wall, faulty(report, "{load_causes}, and a lamp's voltage is too low"))
 }
+
+test "840 lamps that are fed at both ends pass load, but not drop" with scenarios {
+  settings: [Str] = ["volts A 5V", "volts o 4.5V 5.5V", "resistance o 1mohm", "limit o 5A"]
+  wall = helpers.sketch_with(settings, ["CA{"o".repeat(840)}A"]).replace("200mA", "60A")
+  with_wall([], () => {
+    write_file("wall", wall)
+    load = run_command("load wall")
+    expect load.exit_code == 0
+    report = """
+      {load.stdout}
+      feed  at       lowest  lamp
+      A     31:2    0.000 V  C:419
+      A     31:843  0.000 V  C:420
+
+      LOW: C:20-819 at 31:23
+      HOT: 31:3 carries 25.200 A, limit 5.000 A
+      HOT: 31:842 carries 25.200 A, limit 5.000 A
+      DIM TO: 9%
+      """
+    expect run_command("drop wall")
+      == faulty(report, "a lamp's voltage is too low, and the wiring runs hot")
+  })
+}

@@ -449,3 +449,188 @@ test "a damaged sketch is refused, or has all its lamps" (job: Job, slips: List<
       .sum(row => row.words().count())
     == lamp_count
 }
+
+// The settings of a wall's characters, in millivolts, micro-ohms and microamps.
+data Electrics {
+  volts: Map<Char, Int> = Map(),
+  ranges: Map<Char, (Int, Int)> = Map(),
+  resistances: Map<Char, Int> = Map(),
+  limits: Map<Char, Int> = Map(),
+}
+
+// There are few values to pick from, so that ties are common.
+fn random_electrics(seed: Int) -> Electrics {
+  var rng = random.new(seed), electrics = Electrics {}
+  for symbol in "AB".chars {
+    electrics.volts[symbol] = pick(edit rng, [4800, 5000, 5000, 5501])
+  }
+
+  for symbol in "o*".chars {
+    electrics.ranges[symbol] = (pick(edit rng, [0, 4000, 4500, 4880]), pick(edit rng, [5000, 6000]))
+  }
+
+  for symbol in "o*AB-|+#=:<>^v".chars {
+    if symbol is 'o' | '*' or rng.below(2) == 0 {
+      electrics.resistances[symbol] = pick(edit rng, [0, 15_001, 1_000_000, 9_999_999])
+    }
+
+    if rng.below(4) == 0 {
+      electrics.limits[symbol] = pick(edit rng, [12_500, 60_000, 120_000])
+    }
+  }
+
+  electrics
+}
+
+fn pick(edit rng: random.Rng, values: [Int]) -> Int { values[rng.below(values.size)] }
+fn thousandths(number: Int) -> Text { "{number / 1000}.{(number % 1000).zero_pad(3)}" }
+
+// Fills exactly 100 lines.
+fn Electrics.declared(self) -> Text {
+  lines = @volts.map((symbol, volts) => "volts {symbol} {thousandths(volts)}V")
+    + @ranges.map(
+      (symbol, (least, most)) => "volts {symbol} {thousandths(least)}V {thousandths(most)}V"
+    )
+    + @resistances.map((symbol, ohms) => "resistance {symbol} {thousandths(ohms)}mohm")
+    + @limits.map((symbol, limit) => "limit {symbol} {thousandths(limit)}mA")
+  lines.join("\n") + "\n".repeat(101 - lines.size)
+}
+
+fn place_below_electrics(cell: Cell) -> Text { place_of((cell.0 + 100, cell.1)) }
+
+// Steps back from a lamp to one feed, taking no notice of any other feed.
+fn Wall.way(self, feed: Cell, lamp: Cell) -> List<Node> {
+  links = @power + @power.map(((from, to)) => (to, from))
+  var distances = Map.of_pairs([(Node { cell: feed }, 0)]), length = 0
+  while not distances.has(Node { cell: lamp }) {
+    for (from, to) in links {
+      if distances.get(from) == length and not distances.has(to) { distances[to] = length + 1 }
+    }
+
+    length += 1
+  }
+
+  var way: List<Node> = [Node { cell: lamp }]
+  for distance in reverse 0..length {
+    nearer = links.filter(((from, to)) => way.last() == from and distances.get(to) == distance)
+    way.push(nearer.sorted_by(((_, to)) => to.cell)[0].1)
+  }
+
+  way
+}
+
+data Fed { lamp: Laid, feed: Cell, way: List<Node> }
+
+fn Wall.fed_lamps(self) -> List<Fed> {
+  @lamps().filter_map(lamp => {
+    feed = try @nearest_feed(lamp)
+    Fed { lamp, feed, way: @way(feed, lamp.cell) }
+  })
+}
+
+data Circuit { symbols: Map<Cell, Char>, electrics: Electrics, lamps: List<Fed> }
+
+fn Circuit.carried(self, node: Node) -> Int {
+  @lamps.sum(fed => if fed.way.has(node) { fed.lamp.fitting.microamps } else { 0 })
+}
+
+// The model's voltages are in hundredths of a picovolt, so that they stay exact when it's dimmed.
+const millivolt = 100_000_000_000
+
+fn Circuit.voltage(self, fed: Fed, percentage: Int) -> Int {
+  @electrics.volts[@symbols[fed.feed]] * millivolt - fed.way.sum(node => {
+    (@electrics.resistances.get(@symbols[node.cell]) else 0) * @carried(node) * percentage
+  })
+}
+
+fn Circuit.is_low(self, fed: Fed, percentage: Int) -> Bool {
+  @voltage(fed, percentage) < @electrics.ranges[fed.lamp.fitting.symbol].0 * millivolt
+}
+
+fn Circuit.is_high(self, fed: Fed) -> Bool {
+  @electrics.volts[@symbols[fed.feed]] > @electrics.ranges[fed.lamp.fitting.symbol].1
+}
+
+fn Circuit.is_hot(self, node: Node, percentage: Int) -> Bool {
+  limit = @electrics.limits.get(@symbols[node.cell]) else return false
+  @carried(node) * percentage > limit * 100
+}
+
+fn Circuit.is_safe(self, percentage: Int) -> Bool {
+  not @lamps.any(fed => @is_low(fed, percentage) or fed.way.any(node => @is_hot(node, percentage)))
+}
+
+fn Circuit.by_feed(self) -> List<List<Fed>> {
+  @lamps.group_by(fed => fed.feed).values().sorted_by(lamps => lamps[0].feed)
+}
+
+fn Circuit.lowest_lines(self) -> List<Text> {
+  @by_feed().map(lamps => {
+    fed = lamps.sorted_by(each => @voltage(each, 100))[0]
+    volts = thousandths(max(@voltage(fed, 100), 0) / millivolt)
+    feed = "{@symbols[fed.feed]} {place_below_electrics(fed.feed)}"
+    "{feed} {volts} V {fed.lamp.controller}:{fed.lamp.number}"
+  })
+}
+
+fn run_lines(fault: Str, lamps: [Fed]) -> List<Text> {
+  ranges(lamps.map(fed => fed.lamp))
+    .map(((start, label)) => "{fault}: {label} at {place_below_electrics(start)}")
+}
+
+fn Circuit.fault_lines(self) -> List<Text> {
+  var lines = run_lines("LOW", @lamps.filter(fed => @is_low(fed, 100)))
+    + run_lines("HIGH", @lamps.filter(fed => @is_high(fed)))
+  for lamps in @by_feed() {
+    hot = lamps.flat_map(fed => fed.way).filter(node => @is_hot(node, 100)).map(node => {
+      limit = @electrics.limits[@symbols[node.cell]]
+      (limit - @carried(node), node.cell, "carries {amps(@carried(node))}, limit {amps(limit)}")
+    })
+
+    if hot.min() is some((_, cell, text)) {
+      lines.push("HOT: {place_below_electrics(cell)} {text}")
+    }
+  }
+
+  if not @is_safe(100) {
+    var percentage = 0
+    while @is_safe(percentage + 1) { percentage += 1 }
+    lines.push("DIM TO: {percentage}%")
+  }
+
+  lines
+}
+
+// Checks what `drop` adds to `load`'s report, and returns the faults.
+fn check_drop(wall: Wall, electrics: Electrics) -> List<Text> {
+  circuit = Circuit { symbols: wall.symbols, electrics, lamps: wall.fed_lamps() }
+  (lowest, faults) = (circuit.lowest_lines(), circuit.fault_lines())
+  var expected = List<Text>()
+  if not lowest.is_empty() { expected = ["", "feed at lowest lamp"] + lowest }
+  if not faults.is_empty() { expected += [""] + faults }
+  text = electrics.declared() + wall.drawn()
+  scenarios.run(main.main, autostart: false, files: [("wall", text)], () => {
+    (load, printed) = (run_command("load wall"), run_command("drop wall"))
+    expect printed.stdout.starts_with(load.stdout)
+    added = printed.stdout.trim_prefix(load.stdout).lines()
+    expect added.map(line => line.words().list().join(" ")) == expected
+    expect printed.exit_code == if faults.is_empty() { load.exit_code } else { 3 }
+  })
+
+  faults
+}
+
+test "drop agrees with following each lamp's way by itself" (job: Job, seed: u16) with scenarios {
+  _ = check_drop(wall_of(job), random_electrics(seed))
+}
+
+test "drop agrees on crowded walls, with and without each kind of fault" with scenarios {
+  var reported = List<Text>()
+  for seed, wall in crowded_walls() {
+    reported.push(check_drop(wall, random_electrics(seed)).join("\n"))
+  }
+
+  for fault in ["LOW", "HIGH", "HOT", "DIM"] {
+    expect 5 <= reported.count(faults => faults.contains(fault)) <= reported.size - 5
+  }
+}

@@ -26,6 +26,10 @@ expect_text out '       13 12 11 10  9  8'
 expect_exit 0 "$PROGRAM" load "$examples/stairs.sketch"
 expect_text out 'A     10:20  0.720 A     12  C:2-13'
 
+expect_exit 0 "$PROGRAM" load "$examples/shelf.sketch"
+expect_exit 3 "$PROGRAM" drop "$examples/shelf.sketch"
+expect_text out 'DIM TO: 83%'
+
 expect_exit 0 "$PROGRAM" map "$examples/stairs.sketch"
 expect_text out 'C,17,7,0,8,18'
 
