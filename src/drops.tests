@@ -1,10 +1,12 @@
 import ./helpers { sketch_with }
+import ./ways { Ways }
 
 fn drops_of(text: Str) -> Drops {
   drawn = sketch.parse(text)
   lamps = layout.Layout.of(drawn).lamps()
   totals = Loads.of(drawn, lamps)
-  Drops.of(drawn, lamps, totals, Estimate.of(drawn, lamps, totals.nearest))
+  paths = Ways.of(drawn.pieces, totals.nearest)
+  Drops.of(drawn, lamps, totals, Estimate.of(drawn, lamps, paths))
 }
 
 // A gives 5 V, and the lamps work on 4.4 V to 5 V and add no resistance.

@@ -3,13 +3,11 @@
 import big
 import ./layout { Lamp }
 import ./legend { Part }
-import ./nearest { Reach }
 import ./properties { Range, Settings }
 import ./sketch { Sketch }
 import ./source { Mistake }
 import ./units { Picovolts }
 import ./ways { Ways }
-import ./wiring
 
 // A powered lamp's supply voltage, how much of it is lost on the way, and what the lamp works on.
 // Enough lamps of the largest rating would overflow 128 bits.
@@ -18,9 +16,8 @@ pub data Reading { supplied: Picovolts, lost: big.Integer, range: Range }
 // Each list has an item for each piece.
 pub data Estimate { microamps: List<i128>, readings: List<Reading?> }
 
-pub fn Estimate.of(drawn: Sketch, lamps: [Lamp], found: [Reach?]) -> Estimate {
+pub fn Estimate.of(drawn: Sketch, lamps: [Lamp], paths: Ways) -> Estimate {
   check_declared(drawn)
-  paths = Ways.of(wiring.links(drawn.pieces, :power), found)
   microamps = paths.currents(lamps)
   lost = paths.totals(List.filled_by(drawn.pieces.size, piece => {
     big.Integer.from_i128(microamps[piece]).mul_int(drawn.settings(piece).resistance else 0)

@@ -1,9 +1,11 @@
 import ./helpers { sketch_with }
+import ./nearest
+import ./wiring
 
 fn readings(settings: [Str], rows: [Str]) -> List<Reading> {
   drawn = sketch.parse(sketch_with(settings, rows))
-  found = nearest.feeds(drawn.pieces, wiring.links(drawn.pieces, :power))
-  Estimate.of(drawn, layout.Layout.of(drawn).lamps(), found).readings.filter_map(reading => reading)
+  paths = Ways.of(drawn.pieces, nearest.feeds(drawn.pieces, wiring.links(drawn.pieces, :power)))
+  Estimate.of(drawn, layout.Layout.of(drawn).lamps(), paths).readings.filter_map(reading => reading)
 }
 
 // Lists the powered lamps' voltages in reading order. Each lamp adds an ohm, and A gives 5 V.

@@ -12,6 +12,7 @@ import ./picture
 import ./reports
 import ./sketch { Sketch }
 import ./source { Mistake }
+import ./ways { Ways }
 
 // Follows the light strips in a wiring sketch.
 data Options { command: Command }
@@ -108,7 +109,8 @@ fn run(command: Command) {
       (drawn, plan) = read_sketch(file)
       lamps = plan.lamps()
       totals = Loads.of(drawn, lamps)
-      sums = Estimate.of(drawn, lamps, totals.nearest) catch mistake { fail refusal(file, mistake) }
+      paths = Ways.of(drawn.pieces, totals.nearest)
+      sums = Estimate.of(drawn, lamps, paths) catch mistake { fail refusal(file, mistake) }
       found = Drops.of(drawn, lamps, totals, sums)
       print(reports.drop(totals, found))
       if not (totals.is_sound() and found.is_sound()) {

@@ -27,7 +27,7 @@ pub fn label(pieces: [Piece], power: Links) -> List<Size> {
 
   claim are_labels(power, result)
 
-  proof links_are_mutual(pieces, power)
+  proof wiring.links_are_mutual(pieces, power)
   var sets = UnionFind.new()
   for piece, neighbors in power {
     for done, neighbor in neighbors {

@@ -1,9 +1,7 @@
 import ./helpers { sketch_of }
-import ./sketch
 
-fn ways_of(pieces: [sketch.Piece]) -> Ways {
-  power = wiring.links(pieces, :power)
-  Ways.of(power, nearest.feeds(pieces, power))
+fn ways_of(pieces: [Piece]) -> Ways {
+  Ways.of(pieces, nearest.feeds(pieces, wiring.links(pieces, :power)))
 }
 
 // Redraws a sketch with a digit for each piece, which is how many lamps it carries.

@@ -51,6 +51,30 @@ pub spec fn are_links(pieces: [Piece], circuit: Circuit, joined: [List<Size>]) -
   }
 }
 
+pub spec fn are_mutual(power: [List<Size>]) -> Bool {
+  every piece in 0..power.size {
+    every neighbor in power[piece] {
+      neighbor < power.size and any back in power[neighbor] { back == piece }
+    }
+  }
+}
+
+pub proof fn links_are_mutual(pieces: [Piece], power: [List<Size>]) {
+  require are_links(pieces, :power, power)
+
+  claim are_mutual(power)
+
+  // A listed neighbor is joined to the piece, and being joined goes both ways.
+  prove every piece in 0..power.size {
+    every neighbor in power[piece] {
+      neighbor < power.size and any back in power[neighbor] { back == piece }
+    }
+  } by {
+    prove power[piece].count_of(neighbor) > 0
+    prove power[neighbor].count_of(piece) > 0
+  }
+}
+
 // There's a way from one piece to the other in exactly this many steps.
 pub spec fn is_wired(power: [List<Size>], from: Int, to: Int, steps: Int) -> Bool {
   if steps <= 0 { return steps == 0 and from == to }

@@ -1,14 +1,6 @@
 // Why merging the two ends of every link gives the connected stretches.
 part of stretches
 
-spec fn are_mutual(power: [List<Size>]) -> Bool {
-  every piece in 0..power.size {
-    every neighbor in power[piece] {
-      neighbor < power.size and any back in power[neighbor] { back == piece }
-    }
-  }
-}
-
 spec fn roots(sets: UnionFind, size: Int) -> [Int] {
   range_list(0, size).map(piece => sets.smallest_in_set(piece))
 }
@@ -30,22 +22,6 @@ spec fn are_real(power: [List<Size>], labels: [Size]) -> Bool {
 spec fn are_merged(power: [List<Size>], labels: [Size]) -> Bool {
   every piece, neighbors in power {
     every neighbor in neighbors { is_merged(labels, piece, neighbor) }
-  }
-}
-
-proof fn links_are_mutual(pieces: [Piece], power: [List<Size>]) {
-  require wiring.are_links(pieces, :power, power)
-
-  claim are_mutual(power)
-
-  // A listed neighbor is joined to the piece, and being joined goes both ways.
-  prove every piece in 0..power.size {
-    every neighbor in power[piece] {
-      neighbor < power.size and any back in power[neighbor] { back == piece }
-    }
-  } by {
-    prove power[piece].count_of(neighbor) > 0
-    prove power[neighbor].count_of(piece) > 0
   }
 }
 
@@ -93,7 +69,7 @@ proof fn merge_is_real(
   neighbor: Size,
 ) {
   require before.size == power.size, after.size == power.size, piece < power.size
-  require are_mutual(power), power[piece].has(neighbor), are_real(power, before)
+  require wiring.are_mutual(power), power[piece].has(neighbor), are_real(power, before)
   require every one in 0..after.size {
     every other in 0..after.size {
       if is_merged(after, one, other) {
