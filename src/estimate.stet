@@ -13,7 +13,7 @@ import ./ways { Ways }
 
 // A powered lamp's supply voltage, how much of it is lost on the way, and what the lamp works on.
 // Enough lamps of the largest rating would overflow 128 bits.
-pub data Reading { supplied: Picovolts, lost: big.Integer, range: Range }
+pub data Reading { supplied: Picovolts, lost: big.Integer, range: Range } where not lost.negative
 
 // Each list has an item for each piece.
 pub data Estimate { microamps: List<i128>, readings: List<Reading?> }

@@ -65,6 +65,7 @@ fn run(command: Command) {
   // Nothing is printed for a sketch or a picture that's refused.
   claim before print(_) { Layout.of returned _ }
   claim if picture.parse failed _ or paint.values failed _ { print never called }
+  claim if Estimate.of failed _ { print never called }
   claim never uses Stdout except [print]
 
   // Each step is given what the proved step before it returned.
@@ -74,6 +75,29 @@ fn run(command: Command) {
   claim before exports.color_values(lamps, values) {
     last paint.values(_, _, listed) returned painted and lamps == listed and values == painted
   }
+
+  claim before Ways.of(pieces, reaches) {
+    last Loads.of(drawn, _) returned totals and pieces == drawn.pieces and reaches == totals.nearest
+  }
+
+  claim before Estimate.of(drawn, lamps, paths) {
+    last Loads.of(loaded, listed) returned _
+      and identical(drawn, loaded)
+      and lamps == listed
+      and last Ways.of returned found
+      and identical(paths, found)
+  }
+
+  claim before Drops.of(drawn, lamps, totals, sums) {
+    last Loads.of(loaded, listed) returned found
+      and identical(drawn, loaded)
+      and lamps == listed
+      and totals == found
+      and last Estimate.of returned estimated
+      and sums == estimated
+  }
+
+  claim before reports.drop(_, judged) { last Drops.of returned found and judged == found }
 
   // No command succeeds without taking its steps, and then printing what they gave.
   claim if succeeds {
@@ -89,6 +113,11 @@ fn run(command: Command) {
   // Unpowered lamps, and supplies that are overloaded or joined, never end in success.
   claim if succeeds {
     every Loads.of(_, _) returned totals { totals.is_sound() }
+  }
+
+  // Nor does anything that's low, high or hot.
+  claim if succeeds {
+    every Drops.of(_, _, _, _) returned found { found.is_sound() }
   }
 
   match command {
