@@ -1,5 +1,5 @@
 # lightstrip
-Draw in plain text how light strips run around a wall or a staircase. `lightstrip` follows each chain from its controller, numbers the lamps, totals the load on each power feed, writes a position map, and turns a picture into values in wiring order.
+Draw in plain text how light strips run around a wall or a staircase. `lightstrip` follows each chain from its controller, numbers the lamps, totals the load on each power feed, estimates the voltage drop, writes a position map, and turns a picture into values in wiring order.
 
 Build it with `stet build -o tmp/lightstrip`.
 
@@ -59,11 +59,11 @@ C,1,0,255,0
 | 0 | All is well. |
 | 1 | The sketch or the picture has a mistake, and there's no output. |
 | 2 | The command line is wrong, a file can't be read as UTF-8, or the output can't be written. |
-| 3 | `load` printed its report, and a lamp is unpowered, a supply is overloaded or supplies are joined. |
-| 141 | The output's reader stopped early, as `head` does. There's no message, and `load` gives no verdict. |
+| 3 | `load` printed its report, and a lamp is unpowered, a supply is overloaded or supplies are joined. Or `drop` printed its report, and found one of those, or something low, high or hot. |
+| 141 | The output's reader stopped early, as `head` does. There's no message, and `load` and `drop` give no verdict. |
 
 ## Sketches
-The lines above `drawing:` each give a meaning to one character of your choice. `//` starts a comment there.
+These lines stand above `drawing:`, and each gives a meaning to one character of your choice. `//` starts a comment there.
 
 | Line | Declares |
 |-|-|
@@ -98,7 +98,7 @@ The signal can't split. Put a feed in line, as above, or bring it in from the si
 C>oooooooo
 ```
 
-Each lamp is charged to the feed that's the fewest characters away along wiring that carries power. A tie goes to the feed that's first in the drawing. Ratings are currents, and a sketch has no voltages.
+Each lamp is charged to the feed that's the fewest characters away along wiring that carries power. A tie goes to the feed that's first in the drawing. Ratings are currents, and only `drop` looks at voltages.
 
 Wiring two supplies' outputs together, as in `CAoooB`, can damage them. Supplies are *joined* when wiring that carries power connects a feed of one to a feed of another, even with no lamp on it. Several feeds of one supply are fine, and a controller, a `~` or a `!` parts two supplies. `load` ends its report with a line for each connected stretch of power wiring that joins supplies, and exits with 3:
 
@@ -107,6 +107,66 @@ JOINED: A at 6:2, B at 6:6
 ```
 
 A line names each supply once, at its first feed on that stretch. Those feeds are in reading order, and the lines are in the order of their first feeds.
+
+## Voltage drop
+A strip can pass `load` and still be dark at its far end, or too hot at its near one. `drop` checks for both. This is examples/shelf.sketch:
+
+```
+// Forty lamps along a shelf, fed from one end by a thin lead.
+lamp o 60mA GRB
+supply A 3A
+controller C
+
+volts A 5V
+volts o 4.5V 5.5V
+resistance o 5mohm
+resistance A 2m 0.5mm2
+limit o 2A
+
+drawing:
+C-A>oooooooooooooooooooooooooooooooooooooooo
+```
+
+```
+$ tmp/lightstrip drop examples/shelf.sketch
+feed  at       load  lamps  numbers
+A     13:3  2.400 A     40  C:0-39
+
+supply     load   rating  status
+A       2.400 A  3.000 A  0.600 A to spare
+
+feed  at     lowest  lamp
+A     13:3  4.418 V  C:39
+
+LOW: C:17-39 at 13:22
+HOT: 13:5 carries 2.400 A, limit 2.000 A
+DIM TO: 83%
+```
+
+**This is an estimate.** It has each lamp draw all of its current from one feed, by one way, but real feeds share current.
+
+These lines may stand anywhere above `drawing:`. Each names one or more characters that carry power, written together, and a character gets each setting at most once. Every command checks them, and only `drop` uses them.
+
+| Line | Declares |
+|-|-|
+| `volts AB 5V` | Supplies' voltage. `drop` needs it for each feed that's drawn. |
+| `volts o 4.5V 5.5V` | The least and most that lamps work on. `drop` needs them for each lamp that's drawn. |
+| `resistance o 15mohm` or `resistance o 0.015ohm` | What each such character adds, out and back. A feed's stands for its lead. `drop` needs it for each lamp that's drawn, and otherwise the default is none. |
+| `resistance -\| 0.5m 1.5mm2` | The same for copper cable: 0.035 × length ÷ area ohms, rounded up to a micro-ohm. |
+| `limit o= 5A` | The most current that each such character may carry. The default is no limit. |
+
+Numbers other than currents run from 0 to 10000, with at most three decimals.
+
+Each lamp draws its rating from the feed that `load` charges it to, by the *way* with the fewest characters, which includes the feed and the lamp. Between equal ways, each step back from the lamp is to the first neighbor in reading order that's one step nearer that feed. A character carries the ratings of all the lamps whose ways include it, and each cable of a `#` counts separately. A lamp's voltage is its supply's, less resistance × current for each character on its way. Exact values are compared, but a voltage is shown rounded down to the millivolt, or as `0.000 V` if it's negative.
+
+`drop` prints `load`'s report, and then each feed's lowest lamp, which in a tie is the first in wiring order. Any faults come last, and make it exit with 3:
+
+| Line | Gives |
+|-|-|
+| `LOW` | A run of lamps that get less than their least. |
+| `HIGH` | A run of lamps whose supply's own voltage is above their most. An unpowered lamp is neither low nor high. |
+| `HOT` | The character on one feed's ways that's the most amps over its limit, or the first in reading order if there's a tie. |
+| `DIM TO` | The highest whole percentage of all lamps' ratings at which nothing would be low or hot, or 0% if there's none. |
 
 ## Positions and pictures
 The *grid* is the drawing without the lines and columns that hold no lamp. A position's x and y count from 0 at its top left.
@@ -124,25 +184,30 @@ rrrrmmbb
 `paint` prints each lamp's three values, from 0 to 255, in that lamp's channel order. So red is `0,255,0` for a GRB lamp.
 
 ## What's proved, and what's tested
-The proofs start once the files have been read, from the drawing's pieces and the picture's colors.
+The proofs start once the files have been read, from the drawing's pieces, their settings and the picture's colors.
 - **Joins.** Two pieces are joined, for the signal or for power, just when they're neighbors, both carry it, and each connects on the side that faces the other.
 - **Chains.** Each controller has one chain, which follows the signal wiring to its end. It never splits, loops or meets another chain. It never enters an arrow by its tip, or leaves one any other way. Every lamp is on exactly one chain.
 - **Arrows.** Every arrow is on a chain, and one that ends a chain points the way that the signal runs. The check of these two rules gives the first arrow that breaks either. The wiring is refused only if it breaks one of them, or a rule for chains.
 - **Numbers.** A chain's lamps are numbered consecutively in the signal's order, and nothing else uses a number. No two lamps have the same controller and number.
-- **Order.** `load`, `map` and `paint` work from a list that has each lamp once. For `map` and `paint` it's in wiring order, with the chains in the order that their controllers are drawn.
+- **Order.** `load`, `drop`, `map` and `paint` work from a list that has each lamp once. For `map` and `paint` it's in wiring order, with the chains in the order that their controllers are drawn.
 - **Positions.** The grid has just the lines and columns that hold a lamp, in order, and a lamp's position is its own line and column there. No two lamps share one.
 - **Feeds.** Each lamp is charged to its nearest feed along the power wiring, or to the first in the drawing if there's a tie. It's counted as unpowered just when no feed is wired to it.
 - **Loads.** A feed's load is the sum of its lamps' ratings. Each feed's supply is listed once, with the sum of its feeds' loads. The supplies' loads and what's unpowered add up to the ratings of all the lamps drawn.
 - **Joined supplies.** A stretch of power wiring is listed, once, just when it has feeds of two or more supplies. Its entry has just the first feed there of each, with its supply and place, and the feeds and the entries are in reading order.
 - **The verdict.** The power passes its check just when no lamp is unpowered, no supply is over its rating and no supplies are joined, and `load` can't exit with 0 otherwise.
+- **Ways.** A powered lamp's way runs from the feed that it's charged to, has the fewest characters, repeats none, and settles ties as above. Each piece carries the ratings of just the lamps whose ways include it.
+- **Voltages.** Every powered lamp's voltage counts each lamp that shares any of its way, once on each shared character. The sums are refused just when a lamp or a feed lacks a setting that they need, and that check gives the first such piece.
+- **Drop's faults.** Just the lamps that are low or high are listed as such. A piece that's listed as hot is over its limit, and has its own place, current and limit. DIM TO is worked out just when something is low or hot, and is the highest safe percentage, or 0 if there's none.
+- **Drop's verdict.** Its check passes just when nothing is low, high or hot. `drop` can't exit with 0 unless that check and `load`'s both pass.
 - **Colors.** A picture is painted just when it has the grid's size and a color for every lamp. Each lamp gets the color at its position, in its own channel order.
 - **Results.** No result is printed for a sketch or a picture that's refused. A command exits with 0 only if it took all of its steps and passed their result on to be printed.
 
-Joining the pieces, checking the arrows, and numbering and placing the lamps can't crash, short of running out of memory or a line or column near 2^63, and nor can painting. That the rest doesn't crash is only tested, so the proofs about feeds, loads and joined supplies cover the runs that don't.
+Joining the pieces, checking the arrows, and numbering and placing the lamps can't crash, short of running out of memory or a line or column near 2^63, and nor can painting. That the rest doesn't crash is only tested, so the proofs about feeds, loads, joined supplies and voltage drop cover the runs that don't.
 
 These are also only tested:
-- Reading the files: the declarations and ratings, which piece or color each character stands for and where it is, and that well-formed files are read. Every pair of neighboring characters is tried against the table above.
+- Reading the files: the declarations, ratings and cable resistances, which piece or color each character stands for, where it is and which settings it has, and that well-formed files are read. Every pair of neighboring characters is tried against the table above.
+- Which lamp `drop` gives as each feed's lowest, which hot piece it names for each feed, and the order of those rows.
 - The text that each command prints, and the wording and place of each mistake.
 - That a command exits with 0 when all is well, and which code it gives when it isn't.
 
-The tests lay random walls, with one or two controllers, crossings and lamps that touch, and compare what all four commands print with a model. They also run a wall of a million lamps, on which each command takes about a second or less.
+The tests lay random walls, with one or two controllers, crossings and lamps that touch, and compare what all five commands print with a model. They also run a wall of a million lamps, on which `drop` takes about two seconds, and each other command about one or less.
