@@ -195,7 +195,7 @@ The proofs start once the files have been read, from the drawing's pieces, their
 - **Loads.** A feed's load is the sum of its lamps' ratings. Each feed's supply is listed once, with the sum of its feeds' loads. The supplies' loads and what's unpowered add up to the ratings of all the lamps drawn.
 - **Joined supplies.** A stretch of power wiring is listed, once, just when it has feeds of two or more supplies. Its entry has just the first feed there of each, with its supply and place, and the feeds and the entries are in reading order.
 - **The verdict.** The power passes its check just when no lamp is unpowered, no supply is over its rating and no supplies are joined, and `load` can't exit with 0 otherwise.
-- **Ways.** A powered lamp's way runs from the feed that it's charged to, has the fewest characters, repeats none, and settles ties as above. Each piece carries the ratings of just the lamps whose ways include it.
+- **Ways.** A powered lamp's way runs from the feed that it's charged to, has the fewest characters, passes through no piece twice, and settles ties as above. Each piece carries the ratings of just the lamps whose ways include it.
 - **Voltages.** Every powered lamp's voltage counts each lamp that shares any of its way, once on each shared character. The sums are refused just when a lamp or a feed lacks a setting that they need, and that check gives the first such piece.
 - **Drop's faults.** Just the lamps that are low or high are listed as such. A piece that's listed as hot is over its limit, and has its own place, current and limit. DIM TO is worked out just when something is low or hot, and is the highest safe percentage, or 0 if there's none.
 - **Drop's verdict.** Its check passes just when nothing is low, high or hot. `drop` can't exit with 0 unless that check and `load`'s both pass.

@@ -75,7 +75,6 @@ pub fn Ways.of(pieces: [Piece], found: [Reach?]) -> Ways {
   var inward = List.filled_by(found.size, piece => Size(piece))
   spec unsorted = inward
   inward.sort_by_int(piece => -(found[piece]?.steps else 0))
-  prove lead_to_feeds(found, previous)
   proof sorted_is_inward(found, previous, unsorted, inward)
   paths = Ways { nearest: found, previous, inward }
   prove every piece in 0..found.size {
@@ -106,7 +105,6 @@ pub fn Ways.currents(self, lamps: [Lamp]) -> List<i128> {
 
   var microamps = List.filled(@nearest.size, i128(0))
   for done, lamp in lamps {
-    invariant microamps.size == @nearest.size
     invariant every each in 0..microamps.size {
       microamps[each] == @gathered(lamps[..done], [], each)
     }
@@ -115,7 +113,6 @@ pub fn Ways.currents(self, lamps: [Lamp]) -> List<i128> {
   }
 
   for done, piece in @inward {
-    invariant microamps.size == @nearest.size
     invariant every each in 0..microamps.size {
       microamps[each] == @gathered(lamps, @inward[..done], each)
     }

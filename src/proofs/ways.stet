@@ -49,12 +49,6 @@ proof fn sorted_is_inward(found: [Reach?], previous: [Size?], unsorted: [Size], 
   }
 
   claim is_inward(previous, inward)
-
-  permutation_distinct(inward, unsorted, piece => piece)
-  prove every piece: Size { inward.has(piece) == (piece < previous.size) } by {
-    permutation_count_of(inward, unsorted, piece)
-    prove if piece < unsorted.size { unsorted[piece] == piece }
-  }
 }
 
 spec fn are_nearest(pieces: [Piece], power: [List<Size>], found: [Reach?]) -> Bool {
@@ -78,7 +72,6 @@ proof fn keeps_feed(
     wiring.is_wired(power, reach.feed, neighbor, reach.steps - 1)
       == is_nearer(found, piece, neighbor)
   } by {
-    prove any back in power[neighbor] { back == piece }
     prove if found[neighbor] is some(near) {
       wiring.is_wired(power, near.feed, piece, near.steps + 1)
     }
@@ -102,14 +95,7 @@ proof fn steps_make_way(pieces: [Piece], power: [List<Size>], paths: Ways, piece
 
   if paths.nearest[piece] is some(reach) {
     keeps_feed(pieces, power, paths.nearest, piece, reach)
-    if paths.previous[piece] is some(back) {
-      steps_make_way(pieces, power, paths, back)
-      prove is_first_at(power, reach.feed, reach.steps - 1, piece, back)
-      prove paths.way(piece) == paths.way(back) + [piece]
-    } else {
-      prove reach.steps == 0
-      prove reach.feed == piece
-    }
+    if paths.previous[piece] is some(back) { steps_make_way(pieces, power, paths, back) }
   }
 }
 
@@ -150,8 +136,6 @@ proof fn one_more_passes(paths: Ways, lamps: [Lamp], count: Size, to: Size) {
       } else {
         0
       }
-
-  prove paths.inward[..count + 1] == paths.inward[..count] + [paths.inward[count]]
 
   if lamps.last() is some(lamp) {
     one_more_passes(paths, lamps[..lamps.size - 1], count, to)
