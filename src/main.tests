@@ -572,3 +572,107 @@ test "840 lamps that are fed at both ends pass load, but not drop" with scenario
       == faulty(report, "a lamp's voltage is too low, and the wiring runs hot")
   })
 }
+
+// Runs a command on a sketch with lamp o, supply A and controller C, and these lines from line 4.
+fn expect_commented(command: Str, lines: Str, expected: CommandResult) {
+  with_wall([], () => {
+    write_file("wall", "lamp o 60mA GRB\nsupply A 1A\ncontroller C\n{lines}\n")
+    write_file("flag", "rg\nb.\n")
+    expect run_command(command) == expected
+  })
+}
+
+test "numbers ignores the comments beside a staircase" with scenarios {
+  lines = """
+    drawing:
+       oooo<+  // top step
+            |
+    CA>oooo-+  // bottom step, fed from the closet
+    """
+  report = """
+    controller  lamps  numbers
+    C               8  0-7
+
+    The grid is 4 wide and 2 high.
+     7 6 5 4
+     0 1 2 3
+    """
+  expect_commented("numbers wall", lines, printed(report))
+}
+
+test "load counts no lamp or feed that's in a comment" with scenarios {
+  lines = "drawing:\nCAoooo//oooo-A // spare strip, not fitted"
+  report = """
+    feed  at      load  lamps  numbers
+    A     5:2  0.240 A      4  C:0-3
+
+    supply     load   rating  status
+    A       0.240 A  1.000 A  0.760 A to spare
+    """
+  expect_commented("load wall", lines, printed(report))
+}
+
+test "map counts a comment's line in its places" with scenarios {
+  lines = "drawing:\n// oooo was here\nC>ooo\t//\t階段 v | é\n//"
+  rows = """
+    controller,number,x,y,line,column
+    C,0,0,0,6,3
+    C,1,1,0,6,4
+    C,2,2,0,6,5
+    """
+  expect_commented("map wall", lines, printed(rows))
+}
+
+test "drop takes no feed or limit from a comment" with scenarios {
+  lines = """
+    volts A 5V
+    volts o 4.5V 5.5V
+    resistance o 1ohm
+    drawing:
+    //   A, if the far end is dim
+    CAoooo // limit o 1mA
+    """
+  report = """
+    feed  at      load  lamps  numbers
+    A     9:2  0.240 A      4  C:0-3
+
+    supply     load   rating  status
+    A       0.240 A  1.000 A  0.760 A to spare
+
+    feed  at    lowest  lamp
+    A     9:2  4.400 V  C:3
+
+    LOW: C:2-3 at 9:5
+    DIM TO: 83%
+    """
+  expect_commented("drop wall", lines, faulty(report, "a lamp's voltage is too low"))
+}
+
+test "paint needs no color for a lamp that's in a comment" with scenarios {
+  lines = """
+    drawing:
+    C>oo+ // upper shelf
+        | // behind the post: ooo
+      oo+ // lower shelf
+    """
+  rows = """
+    controller,number,first,second,third
+    C,0,0,255,0
+    C,1,255,0,0
+    C,2,0,0,0
+    C,3,0,0,255
+    """
+  expect_commented("paint wall flag", lines, printed(rows))
+}
+
+test "a line with only a comment parts the wiring" with scenarios {
+  lines = "drawing:\nC>oo+\n//  |\n  ooo"
+  stderr = "lightstrip: wall:7:3: no controller's signal reaches this lamp\n"
+  expect_commented("numbers wall", lines, CommandResult { exit_code: 1, stderr })
+}
+
+test "a single slash starts no comment" with scenarios {
+  lines = "drawing:\nCAoooo / shelf // one slash"
+  stderr = "lightstrip: wall:5:8: '/' isn't wiring, and hasn't been declared\n"
+  expect_commented("load wall", lines, CommandResult { exit_code: 1, stderr })
+}

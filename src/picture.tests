@@ -25,6 +25,11 @@ test "a space has no color, and a blank line is no row" {
   expect parse(text).width() == 2 and parse(text).height() == 2
 }
 
+test "a picture's rows have no comments" {
+  expect colors("color / 010203\npicture:\nr//g") == "ff0000 010203 010203 00ff00"
+  expect refusal("rg // top").starts_with("1:4: '/' isn't a color")
+}
+
 test "mistakes are refused with their place" {
   expect refusal("rg\nrx")
     == "2:2: 'x' isn't a color (declare your own above a line that says 'picture:')"

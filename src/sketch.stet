@@ -78,7 +78,8 @@ fn parse_drawing(lines: [Str], first_row: Size, symbols: Legend) -> List<Piece> 
 
   var pieces = List<Piece>()
   for index in first_row..lines.size {
-    for offset, symbol in lines[index].trim_end().char_list() {
+    row = source.without_comment(lines[index])
+    for offset, symbol in row.trim_end().char_list() {
       invariant every piece in pieces {
         piece.place.line <= index
           or (piece.place.line == index + 1 and piece.place.column <= offset)

@@ -14,6 +14,19 @@ test "what an editor adds unseen is ignored" {
   expect places("\u{feff}lamp o 1A\r\ndrawing: // the wall\r\no \t\r\n\r\n") == "3:1"
 }
 
+test "a comment draws nothing, and needs no space before it" {
+  comment = each("//", "//oA-", " \t// top step", "///", "// one // two", "//\t階段 \r é")
+  expect places(sketch_of(["Co{comment}", comment, " o{comment}"])) == "11:1 11:2 13:2"
+}
+
+test "what stands before a comment is checked as usual" {
+  expect refusal(() => parse(sketch_of(["C-// ooo"]))) == "the drawing has no lamps"
+  expect refusal(() => parse(sketch_of(["C\to // tab"])))
+    == "11:2: a tab has no fixed width, so use spaces"
+  expect refusal(() => parse(sketch_of([each("Co/", "Co/ /", "Co/ // one slash")])))
+    == "11:3: '/' isn't wiring, and hasn't been declared"
+}
+
 test "a sketch needs a drawing with lamps" {
   expect refusal(() => parse("")) == "expected a line that says 'drawing:', above the drawing"
   expect refusal(() => parse(sketch_of(["C-A"]))) == "the drawing has no lamps"

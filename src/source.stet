@@ -29,7 +29,7 @@ pub Place is Shown {
 // Why a file is refused. There's no place if it's about the file as a whole.
 pub data Mistake { place: Place? = none, message: Text }
 
-fn without_comment(line: Str) -> Str { line.cut_text("//").0 }
+pub fn without_comment(line: Str) -> Str { line.cut_text("//").0 }
 
 // Returns the index of the line that ends a file's declarations.
 pub fn find_heading(lines: [Str], heading: Str) -> Size? {
