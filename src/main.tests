@@ -676,3 +676,17 @@ test "a single slash starts no comment" with scenarios {
   stderr = "lightstrip: wall:5:8: '/' isn't wiring, and hasn't been declared\n"
   expect_commented("load wall", lines, CommandResult { exit_code: 1, stderr })
 }
+
+test "every command refuses a row of slash lamps, and doesn't leave it out" with scenarios {
+  command = each("numbers wall", "load wall", "drop wall", "map wall", "paint wall flag")
+  lines = """
+    lamp / 60mA
+    drawing:
+    CAoo+
+        |
+      //+
+    """
+  message = "'//' could be a comment or part of the drawing, so choose another character for '/'"
+  stderr = "lightstrip: wall:8:3: {message}\n"
+  expect_commented(command, lines, CommandResult { exit_code: 1, stderr })
+}

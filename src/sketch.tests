@@ -27,6 +27,27 @@ test "what stands before a comment is checked as usual" {
     == "11:3: '/' isn't wiring, and hasn't been declared"
 }
 
+// The drawing is on line 4.
+fn with_slash(declaration: Str, row: Str) -> Text { "{declaration}\nlamp ● 1A\ndrawing:\n{row}" }
+
+test "a declared slash is drawn, and may have a comment after it" {
+  declaration = each("lamp / 1A", "supply / 1A", "controller /")
+  comment = each("", " // top step", "\t// ● top // step")
+  expect places(with_slash(declaration, "●/{comment}")) == "4:1 4:2"
+  expect places(with_slash(declaration, "/●//top")) == "4:1 4:2"
+}
+
+test "slashes that could be lamps or feeds aren't skipped as a comment" {
+  declaration = each("lamp / 1A", "supply / 1A")
+  row = each("●-//", "●-//●\t", "●-/// top", "●-//// top", "●-//● // top", "● //-+", "● // ●")
+  expect refusal(() => parse(with_slash(declaration, row)))
+    == "4:3: '//' could be a comment or part of the drawing, so choose another character for '/'"
+}
+
+test "two slashes can't be a controller, so they're a comment" {
+  expect places(with_slash("controller /", "/●//●")) == "4:1 4:2"
+}
+
 test "a sketch needs a drawing with lamps" {
   expect refusal(() => parse("")) == "expected a line that says 'drawing:', above the drawing"
   expect refusal(() => parse(sketch_of(["C-A"]))) == "the drawing has no lamps"
