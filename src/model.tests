@@ -55,6 +55,7 @@ data Wall {
   power: List<(Node, Node)> = [],
   arrows: List<(Cell, Heading)> = [],
   ends: List<Cell> = [],
+  comments: Map<Int, Text> = Map(),  // By row. Each includes its "//", and any gap before that.
 }
 
 fn Heading.from(self, cell: Cell, steps: Int) -> Cell {
@@ -138,6 +139,7 @@ fn Wall.drawn(self) -> Text {
   var rows = List.filled(wall_size, Text(""))
   for row in 0..wall_size {
     for column in 0..wall_size { rows[row].push_char(@symbols.get((row, column)) else ' ') }
+    if @comments.get(row) is some(comment) { rows[row] = rows[row].trim_end() + comment }
   }
 
   sketch_of([rows.join("\n")])
@@ -632,5 +634,34 @@ test "drop agrees on crowded walls, with and without each kind of fault" with sc
 
   for fault in ["LOW", "HIGH", "HOT", "DIM"] {
     expect 5 <= reported.count(faults => faults.contains(fault)) <= reported.size - 5
+  }
+}
+
+// Comments often touch their row, and lie against the wiring of the rows above and below it.
+fn with_comments(take wall: Wall, seed: Int) -> Wall {
+  var rng = random.new(seed)
+  symbols = "{alphabet.replace("\n", "")}//\t\r階é".char_list()
+  gaps: [Str] = ["", "", " ", " \t"]
+  for row in 0..wall_size {
+    if rng.below(4) == 0 { continue }
+    var comment = "{gaps[rng.below(gaps.size)]}//"
+    for _ in 0..rng.below(wall_size) { comment.push_char(symbols[rng.below(symbols.size)]) }
+    wall.comments[row] = comment
+  }
+
+  wall
+}
+
+test "comments change nothing that a command prints" (job: Job, seed: u16) with scenarios {
+  wall = with_comments(wall_of(job), seed)
+  check_commands(wall)
+  _ = check_drop(wall, random_electrics(seed))
+}
+
+test "comments change nothing on crowded walls" {
+  for seed, wall in crowded_walls() {
+    commented = with_comments(wall, seed).drawn()
+    expect commented.contains("//")
+    expect sketch.parse(commented).pieces == sketch.parse(wall.drawn()).pieces
   }
 }

@@ -63,3 +63,25 @@ test "a stray character is refused" {
 test "a controller is drawn once" {
   expect refusal(() => parse(sketch_of(["Co Co"]))) == "11:4: controller C is drawn twice"
 }
+
+// Describes the pieces of a drawing of one row, or the mistake in it.
+fn reading(declaration: Str, row: Str) -> Text {
+  text = with_slash(declaration, row)
+  places(text) catch _ { refusal(() => parse(text)) }
+}
+
+fn any_row() -> Text {
+  List.filled_by(3, _ => Text(each("●", "/", " ", "x"))).join("")
+}
+
+test "a comment changes a row's reading only by putting a declared slash in doubt" {
+  (declaration, row) = (each("", "lamp / 1A", "supply / 1A"), any_row())
+  comment = each(" //", " // ●", " ///", " // top", "//", "//●", "// top")
+
+  // A stray slash that touches a comment becomes its start.
+  if declaration.is_empty() and row.ends_with("/") and comment.starts_with("/") { return }
+
+  (before, after) = (reading(declaration, row), reading(declaration, row + comment))
+  is_in_doubt = not declaration.is_empty() and after.contains("could be a comment")
+  expect after == before or is_in_doubt
+}

@@ -47,6 +47,11 @@ test "$(tail -n 1 out)" = C,999999,0,999,2004,2
 "$PROGRAM" paint wall picture > out
 test "$(tail -n 1 out)" = C,999999,0,255,0
 
+# A comment on every line, with as many lamps again, changes nothing.
+"$PROGRAM" drop wired > out
+sed 's|.*|&//&|' wired > commented
+"$PROGRAM" drop commented | cmp - out
+
 # This output is far more than a pipe holds, so head closes the pipe before it's all written.
 { "$PROGRAM" map wall 2> err || echo $? > code; } | head -n 1 > out
 test "$(cat code)" = 141
