@@ -68,12 +68,26 @@ pub fn parse(text: Str) -> Sketch {
   Sketch { supplies: symbols.supplies(), pieces, properties: declared }
 }
 
+spec fn stands_before_comment(piece: Piece, lines: [Str]) -> Bool {
+  1 <= piece.place.line <= lines.size
+    and source.without_comment(lines[piece.place.line - 1])
+        .trim_end()
+        .char_list()
+        .get(piece.place.column - 1)
+      == piece.symbol
+}
+
 fn parse_drawing(lines: [Str], first_row: Size, symbols: Legend) -> List<Piece> {
   claim if succeeds { are_in_reading_order(result) and are_apart(result) }
   claim if succeeds {
     every piece in result {
       if piece.part is :feed(supply) { symbols.declares(supply) }
     }
+  }
+
+  // Nothing in a comment is drawn.
+  claim if succeeds {
+    every piece in result { stands_before_comment(piece, lines) }
   }
 
   var pieces = List<Piece>()

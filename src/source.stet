@@ -29,7 +29,25 @@ pub Place is Shown {
 // Why a file is refused. There's no place if it's about the file as a whole.
 pub data Mistake { place: Place? = none, message: Text }
 
-pub fn without_comment(line: Str) -> Str { line.cut_text("//").0 }
+spec fn has_slashes_at(line: [u8], at: Int) -> Bool {
+  0 <= at < line.size - 1 and line[at] == '/' and line[at + 1] == '/'
+}
+
+// Returns what stands before the first "//", or the whole line if it has none.
+pub fn without_comment(line: Str) -> Str {
+  claim result.size <= line.size and result.bytes == line.bytes[..result.size]
+  claim result.size == line.size or has_slashes_at(line, result.size)
+  claim every at in 0..result.size { not has_slashes_at(line, at) }
+
+  line.cut_text("//").0
+}
+
+// Adding a comment leaves a line as it was, unless it touches a slash at the line's end.
+pub proof fn comment_is_ignored(line: Str, comment: Str, commented: Str) {
+  require commented.bytes == line.bytes + ['/', '/'] + comment.bytes
+  require line.bytes.last() != '/'
+  claim without_comment(commented) == without_comment(line)
+}
 
 // Returns the index of the line that ends a file's declarations.
 pub fn find_heading(lines: [Str], heading: Str) -> Size? {
