@@ -14,11 +14,11 @@ supply B 500mA
 controller C
 
 drawing:
-          +~B>oooo
+          +~B>oooo    // top step
           |
-          +-oooooo<A
+          +-oooooo<A  // middle step
                    |
-C-A>------oooooooo-+
+C-A>------oooooooo-+  // bottom step
 ```
 
 ```
@@ -63,7 +63,7 @@ C,1,0,255,0
 | 141 | The output's reader stopped early, as `head` does. There's no message, and `load` and `drop` give no verdict. |
 
 ## Sketches
-These lines stand above `drawing:`, and each gives a meaning to one character of your choice. `//` starts a comment there.
+These lines stand above `drawing:`, and each gives a meaning to one character of your choice.
 
 | Line | Declares |
 |-|-|
@@ -107,6 +107,13 @@ JOINED: A at 6:2, B at 6:6
 ```
 
 A line names each supply once, at its first feed on that stretch. Those feeds are in reading order, and the lines are in the order of their first feeds.
+
+## Comments
+`//` starts a comment anywhere in a sketch, above `drawing:` or beside the drawing. It needs no space before it, runs to the end of its line and may hold any text. None of it is drawn or printed, and nothing connects to it. A single slash starts no comment, and a picture's rows have none.
+
+In the drawing, a line with only a comment is an empty line. It parts the wiring above it from the wiring below it, and counts in line numbers.
+
+It's best not to declare `/` as a lamp or a feed. If you do, a line whose `//` could also be part of the drawing is refused, such as `Co//o`, `Co/// top` or `Co // ooo`. `Co/ // top` is fine.
 
 ## Voltage drop
 A strip can pass `load` and still be dark at its far end, or too hot at its near one. `drop` checks for both. This is examples/shelf.sketch:
@@ -184,7 +191,8 @@ rrrrmmbb
 `paint` prints each lamp's three values, from 0 to 255, in that lamp's channel order. So red is `0,255,0` for a GRB lamp.
 
 ## What's proved, and what's tested
-The proofs start once the files have been read, from the drawing's pieces, their settings and the picture's colors.
+Apart from those on comments, the proofs start once the files have been read, from the drawing's pieces, their settings and the picture's colors.
+- **Comments.** A line is cut at its first `//`, and every piece comes from a character before that cut. Adding a comment leaves the same text before the cut, unless the line ended in a slash that the comment touches.
 - **Joins.** Two pieces are joined, for the signal or for power, just when they're neighbors, both carry it, and each connects on the side that faces the other.
 - **Chains.** Each controller has one chain, which follows the signal wiring to its end. It never splits, loops or meets another chain. It never enters an arrow by its tip, or leaves one any other way. Every lamp is on exactly one chain.
 - **Arrows.** Every arrow is on a chain, and one that ends a chain points the way that the signal runs. The check of these two rules gives the first arrow that breaks either. The wiring is refused only if it breaks one of them, or a rule for chains.
@@ -206,8 +214,9 @@ Joining the pieces, checking the arrows, and numbering and placing the lamps can
 
 These are also only tested:
 - Reading the files: the declarations, ratings and cable resistances, which piece or color each character stands for, where it is and which settings it has, and that well-formed files are read. Every pair of neighboring characters is tried against the table above.
+- That the commands' answers are the same with comments as without, and which lines are refused when `/` is a lamp or a feed.
 - Which lamp `drop` gives as each feed's lowest, which hot piece it names for each feed, and the order of those rows.
 - The text that each command prints, and the wording and place of each mistake.
 - That a command exits with 0 when all is well, and which code it gives when it isn't.
 
-The tests lay random walls, with one or two controllers, crossings and lamps that touch, and compare what all five commands print with a model. They also run a wall of a million lamps, on which `drop` takes about two seconds, and each other command about one or less.
+The tests lay random walls, with one or two controllers, crossings, comments and lamps that touch, and compare what all five commands print with a model. They also run a wall of a million lamps, on which `drop` takes about two seconds, and each other command about one or less.

@@ -5,8 +5,8 @@ supply B 500mA
 controller C
 
 drawing:
-          +~B>oooo
+          +~B>oooo    // top step
           |
-          +-oooooo<A
+          +-oooooo<A  // middle step
                    |
-C-A>------oooooooo-+
+C-A>------oooooooo-+  // bottom step
