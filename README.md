@@ -191,31 +191,34 @@ rrrrmmbb
 `paint` prints each lamp's three values, from 0 to 255, in that lamp's channel order. So red is `0,255,0` for a GRB lamp.
 
 ## What's proved, and what's tested
-Apart from those on comments, the proofs start once the files have been read, from the drawing's pieces, their settings and the picture's colors.
+The rules below are proved. Apart from the one on comments, they cover what happens after the files are read and before the answer is put into text. A *piece* is one drawn character, or one cable of a `#`.
 - **Comments.** A line is cut at its first `//`, and every piece comes from a character before that cut. Adding a comment leaves the same text before the cut, unless the line ended in a slash that the comment touches.
 - **Joins.** Two pieces are joined, for the signal or for power, just when they're neighbors, both carry it, and each connects on the side that faces the other.
 - **Chains.** Each controller has one chain, which follows the signal wiring to its end. It never splits, loops or meets another chain. It never enters an arrow by its tip, or leaves one any other way. Every lamp is on exactly one chain.
-- **Arrows.** Every arrow is on a chain, and one that ends a chain points the way that the signal runs. The check of these two rules gives the first arrow that breaks either. The wiring is refused only if it breaks one of them, or a rule for chains.
+- **Arrows.** Every arrow is on a chain, and one that ends a chain points the way that the signal runs. Of the arrows that break these two rules, the first in reading order is the one that's found. The wiring is refused only if it breaks a rule for arrows or for chains.
 - **Numbers.** A chain's lamps are numbered consecutively in the signal's order, and nothing else uses a number. No two lamps have the same controller and number.
 - **Order.** `load`, `drop`, `map` and `paint` work from a list that has each lamp once. For `map` and `paint` it's in wiring order, with the chains in the order that their controllers are drawn.
 - **Positions.** The grid has just the lines and columns that hold a lamp, in order, and a lamp's position is its own line and column there. No two lamps share one.
 - **Feeds.** Each lamp is charged to its nearest feed along the power wiring, or to the first in the drawing if there's a tie. It's counted as unpowered just when no feed is wired to it.
 - **Loads.** A feed's load is the sum of its lamps' ratings. Each feed's supply is listed once, with the sum of its feeds' loads. The supplies' loads and what's unpowered add up to the ratings of all the lamps drawn.
-- **Joined supplies.** A stretch of power wiring is listed, once, just when it has feeds of two or more supplies. Its entry has just the first feed there of each, with its supply and place, and the feeds and the entries are in reading order.
-- **The verdict.** The power passes its check just when no lamp is unpowered, no supply is over its rating and no supplies are joined, and `load` can't exit with 0 otherwise.
+- **Joined supplies.** Each stretch of power wiring that has feeds of two or more supplies is listed once, and no other is. Its entry names each of those supplies at its first feed there. The feeds and the entries are in reading order.
+- **Load's verdict.** Its check passes just when no lamp is unpowered, no supply is over its rating and no supplies are joined. `load` can't exit with 0 otherwise.
 - **Ways.** A powered lamp's way runs from the feed that it's charged to, has the fewest characters, passes through no piece twice, and settles ties as above. Each piece carries the ratings of just the lamps whose ways include it.
-- **Voltages.** Every powered lamp's voltage counts each lamp that shares any of its way, once on each shared character. The sums are refused just when a lamp or a feed lacks a setting that they need, and that check gives the first such piece.
-- **Drop's faults.** Just the lamps that are low or high are listed as such. A piece that's listed as hot is over its limit, and has its own place, current and limit. DIM TO is worked out just when something is low or hot, and is the highest safe percentage, or 0 if there's none.
+- **Voltages.** Every powered lamp's voltage counts each lamp that shares any of its way, once on each shared character. The estimate is refused just when a lamp or a feed has no `volts`, or a lamp has no `resistance`, and the first such piece is the one that's found.
+- **Drop's faults.** Just the lamps that are low or high are listed as such. A piece that's listed as hot is over its limit, and is listed with the right place, current and limit.
+- **DIM TO.** It's worked out just when something is low or hot. It's the highest whole percentage at which nothing would be, or 0 if there's none. A supply may still be overloaded at that percentage.
 - **Drop's verdict.** Its check passes just when nothing is low, high or hot. `drop` can't exit with 0 unless that check and `load`'s both pass.
 - **Colors.** A picture is painted just when it has the grid's size and a color for every lamp. Each lamp gets the color at its position, in its own channel order.
 - **Results.** No result is printed for a sketch or a picture that's refused. A command exits with 0 only if it took all of its steps and passed their result on to be printed.
 
-Joining the pieces, checking the arrows, and numbering and placing the lamps can't crash, short of running out of memory or a line or column near 2^63, and nor can painting. That the rest doesn't crash is only tested, so the proofs about feeds, loads, joined supplies and voltage drop cover the runs that don't.
+The proofs about `drop` are about its estimate, so real wiring can run hot though `drop` passes it. Where feeds share a strip, one may carry much more than it's charged with. Wiring with no `resistance` is taken to lose nothing, and a character with no `limit` is never hot.
+
+It's also proved that following the chains, numbering and placing the lamps, and picking their colors can't crash, short of running out of memory. That the rest of each command doesn't crash is only tested, so the other proofs cover the runs that don't.
 
 These are also only tested:
-- Reading the files: the declarations, ratings and cable resistances, which piece or color each character stands for, where it is and which settings it has, and that well-formed files are read. Every pair of neighboring characters is tried against the table above.
+- Reading the files: that well-formed ones are accepted, that no lamp or other drawn character is skipped, and that each character gets the right meaning, place, rating and settings. Every pair of neighboring characters is tried against the table above.
 - That the commands' answers are the same with comments as without, and which lines are refused when `/` is a lamp or a feed.
-- Which lamp `drop` gives as each feed's lowest, which hot piece it names for each feed, and the order of those rows.
+- That `drop`'s table shows each feed's lowest lamp and its voltage, that every feed with a hot piece gets a HOT line for its worst one, and the order of those rows.
 - The text that each command prints, and the wording and place of each mistake.
 - That a command exits with 0 when all is well, and which code it gives when it isn't.
 
