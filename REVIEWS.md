@@ -33,3 +33,47 @@ Each of these is what README.md or NOTES.md describes, but could hurt a user. Th
 
    Should `/` be forbidden for all three?
 5. **A comment swallows rows that end in a bare CR.** If the declarations end in LF, and the drawing is `CAoo+ // top\r    |\r oooo\r`, `map` lists two of the six lamps and exits with 0. Without the comment, it's refused. Such a file is rare, and a comment may hold any text, but some editors show those as three rows. Should a bare CR be refused in a comment too?
+
+## 2027-01-08, at 42e768c
+**No bug found.** This review looked where the one above didn't. All of it was tried on the built program:
+- 1,000 random chains, each turned and mirrored all eight ways, and once with comments and mixed LF and CR LF. `drop` gave the same answer each time, apart from places.
+- 5,000 strips built from a known answer: exactly at the least and most voltage, the limit and the supply's rating, and then one millivolt or microamp past each. Just the right fault was reported.
+- 10,000 small corruptions of the files in examples/, and shelf.sketch and sunset.picture cut short at every byte. Nothing crashed, and no refusal came with output. A sketch that's cut short within a strip is read as a shorter strip.
+- Decimal commas, exponents, Unicode spaces and line separators, and right-to-left and ambiguous-width names.
+- Wrong command lines, file names that start with a dash or aren't UTF-8, a full disk, and a closed standard error. README.md's examples print what it says.
+- 12 more large shapes, among them a million crossings, a diagonal, 1,500 controllers, 1,500 supplies on 300,000 feeds, and 1,500 colors. The worst took 3.2 s and 432 MB.
+
+### For the owner to decide
+The five above are still open. These too are as documented, but could hurt a user. The worst is first, and a `;` stands for a line break.
+
+6. **`drop` passes a cable that would run hot, if the power has two ways round.** Unlike 1, this takes only one feed.
+   ```
+   lamp o 1A
+   supply A 10A
+   controller C
+   volts A 5V
+   volts o 4.5V 5.5V
+   resistance o 0.01ohm
+   resistance = 0.2ohm
+   resistance - 0.05ohm
+   limit - 1A
+   drawing:
+     A=+
+     : :
+   C-o-oo
+   ```
+   It sends the last two lamps' current through the `=` and none through the `-`, and exits with 0. Solved by hand as a circuit, the `-` carries 1.5 A, against a limit of 1 A. Should `drop` warn of a loop in the power wiring?
+7. **A power wire that misses its strip hides joined supplies.**
+   ```
+   lamp o 60mA
+   supply A 1A
+   supply B 1A
+   controller C
+   drawing:
+        B
+        :
+   CAooo
+   ```
+   `load` exits with 0, and the only sign is that B has no lamps. With B's wire one column to the left, where an installer would connect it, `load` reports JOINED and exits with 3. Should a feed that's wired to no lamp be a fault?
+8. **DIM TO is offered when the supply would burn the lamps out.** `lamp o 1A; supply A 10A; controller C; volts A 24V; volts o 4.5V 5.5V; resistance o 1mohm; limit o 3A; drawing:; CAoooo` reports HIGH and exits with 3, but ends with `DIM TO: 75%`, which still puts 24 V on 5 V lamps. As in 2, the last line reads like a cure. Should it say which faults dimming leaves?
+9. **HOT can leave out the wire that's most at risk.** `lamp o 1A; supply A 30A; controller C; volts A 5V; volts o 4.5V 5.5V; resistance o 1mohm; limit A 7A; limit - 0.5A; drawing:; CAoooooooo-oo` names only the feed's lead, at 10 A against 7 A. The `-` carries four times its limit, and is the reason for `DIM TO: 25%`. Someone who replaces the lead and doesn't run `drop` again is left with it. Should HOT say that there are others?
