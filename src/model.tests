@@ -155,17 +155,20 @@ fn Wall.nearest_feed(self, lamp: Laid) -> Cell? {
   }
 }
 
-// Lists the feeds that power can reach from this one, itself included, in reading order.
-fn Wall.feeds_wired_to(self, feed: Cell) -> List<Cell> {
-  var within = Set.of([Node { cell: feed }])
+// Returns all that these links connect to a node, itself included.
+fn stretch_of(links: [(Node, Node)], start: Node) -> Set<Node> {
+  var within = Set.of([start])
   loop {
-    outward = @power.filter(((from, to)) => within.has(from) != within.has(to))
-    if outward.is_empty() {
-      return @feeds.filter(cell => within.has(Node { cell })).sorted()
-    }
-
+    outward = links.filter(((from, to)) => within.has(from) != within.has(to))
+    if outward.is_empty() { return within }
     for (from, to) in outward { within.extend([from, to]) }
   }
+}
+
+// Lists the feeds that power can reach from this one, itself included, in reading order.
+fn Wall.feeds_wired_to(self, feed: Cell) -> List<Cell> {
+  within = stretch_of(@power, Node { cell: feed })
+  @feeds.filter(cell => within.has(Node { cell })).sorted()
 }
 
 // A wall has only two supplies, so a line names a stretch's first feed and the first of the
@@ -580,6 +583,25 @@ fn run_lines(fault: Str, lamps: [Fed]) -> List<Text> {
     .map(((start, label)) => "{fault}: {label} at {place_below_electrics(start)}")
 }
 
+// There's a loop if some link can be cut, and leave its two ends connected.
+fn has_loop(links: [(Node, Node)]) -> Bool {
+  links.any(cut => stretch_of(links.filter(link => link != cut), cut.0).has(cut.1))
+}
+
+fn Wall.unsure_lines(self, electrics: Electrics) -> List<Text> {
+  @feeds.sorted().filter_map(first => {
+    wired = @feeds_wired_to(first)
+    if wired[0] != first { return none }
+    stretch = stretch_of(@power, Node { cell: first })
+    total = draw(@lamps().filter(lamp => stretch.has(Node { cell: lamp.cell })))
+    limit = try stretch.filter_map(node => electrics.limits.get(@symbols[node.cell])).min()
+    if total <= limit { return none }
+    if wired.size == 1 and not has_loop(@power.filter(link => stretch.has(link.0))) { return none }
+    place = place_below_electrics(first)
+    "UNSURE: the wiring fed at {place} may share {amps(total)} unevenly, lowest limit {amps(limit)}"
+  })
+}
+
 fn Circuit.fault_lines(self) -> List<Text> {
   var lines = run_lines("LOW", @lamps.filter(fed => @is_low(fed, 100)))
     + run_lines("HIGH", @lamps.filter(fed => @is_high(fed)))
@@ -594,22 +616,24 @@ fn Circuit.fault_lines(self) -> List<Text> {
     }
   }
 
-  if not @is_safe(100) {
-    var percentage = 0
-    while @is_safe(percentage + 1) { percentage += 1 }
-    lines.push("DIM TO: {percentage}%")
-  }
-
   lines
 }
 
-// Checks what `drop` adds to `load`'s report, and returns the faults.
+fn Circuit.dimming_lines(self) -> List<Text> {
+  if @is_safe(100) { return [] }
+  var percentage = 0
+  while @is_safe(percentage + 1) { percentage += 1 }
+  ["DIM TO: {percentage}%"]
+}
+
+// Checks what `drop` adds to `load`'s report, and returns the last section.
 fn check_drop(wall: Wall, electrics: Electrics) -> List<Text> {
   circuit = Circuit { symbols: wall.symbols, electrics, lamps: wall.fed_lamps() }
   (lowest, faults) = (circuit.lowest_lines(), circuit.fault_lines())
+  findings = faults + wall.unsure_lines(electrics) + circuit.dimming_lines()
   var expected = List<Text>()
   if not lowest.is_empty() { expected = ["", "feed at lowest lamp"] + lowest }
-  if not faults.is_empty() { expected += [""] + faults }
+  if not findings.is_empty() { expected += [""] + findings }
   text = electrics.declared() + wall.drawn()
   scenarios.run(main.main, autostart: false, files: [("wall", text)], () => {
     (load, printed) = (run_command("load wall"), run_command("drop wall"))
@@ -619,7 +643,7 @@ fn check_drop(wall: Wall, electrics: Electrics) -> List<Text> {
     expect printed.exit_code == if faults.is_empty() { load.exit_code } else { 3 }
   })
 
-  faults
+  findings
 }
 
 test "drop agrees with following each lamp's way by itself" (job: Job, seed: u16) with scenarios {
@@ -632,9 +656,37 @@ test "drop agrees on crowded walls, with and without each kind of fault" with sc
     reported.push(check_drop(wall, random_electrics(seed)).join("\n"))
   }
 
-  for fault in ["LOW", "HIGH", "HOT", "DIM"] {
+  for fault in ["LOW", "HIGH", "HOT", "UNSURE", "DIM"] {
     expect 5 <= reported.count(faults => faults.contains(fault)) <= reported.size - 5
   }
+}
+
+// Leaves each stretch just its first feed, so that only a loop gives the power a second way.
+fn with_lone_feeds(wall: Wall) -> Wall {
+  var thinned = Wall {
+    ..wall,
+    feeds: wall.feeds.filter(feed => wall.feeds_wired_to(feed)[0] == feed),
+  }
+
+  for feed in wall.feeds {
+    if not thinned.feeds.has(feed) { thinned.symbols[feed] = '+' }
+  }
+
+  thinned
+}
+
+test "drop tells loops from branches and crossings on crowded walls" with scenarios {
+  var unsure = 0, only_hot = 0
+  for seed, wall in crowded_walls() {
+    findings = check_drop(with_lone_feeds(wall), random_electrics(seed)).join("\n")
+    if findings.contains("UNSURE") {
+      unsure += 1
+    } else if findings.contains("HOT") {
+      only_hot += 1
+    }
+  }
+
+  expect unsure >= 5 and only_hot >= 5
 }
 
 // Comments often touch their row, and lie against the wiring of the rows above and below it.
