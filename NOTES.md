@@ -17,6 +17,7 @@ Should `/` still be allowed as a lamp or a feed? If it's one, `Co//o` may be fou
 11. Only `drop` needs `volts`, `resistance` and `limit` lines, and correct ones change no other command's answer.
 12. Adding a comment at the end of a line of my drawing changes no command's answer, unless that puts a slash in doubt, as below.
 13. Nothing that I write in a comment is taken for a lamp, a feed or wiring.
+14. `drop` never keeps silent about wiring whose power has more than one way to go, and whose lamps together draw more than a limit on it.
 
 ## Other rules
 - A sketch is refused if its signal loops, two controllers share a chain, a controller is drawn twice, the strip leaves an arrow by any side but its tip, or it has no lamps. Only the first mistake that's found is reported.
@@ -36,6 +37,7 @@ Should `/` still be allowed as a lamp or a feed? If it's one, `Co//o` may be fou
 - Each character has its own settings, so `#` takes none from `-` or `|`, and `>` none from `<`.
 - `drop` asks for the settings of an unpowered lamp and of a feed with no lamps, but not of a character that isn't drawn. `0ohm` counts as a resistance.
 - An unpowered lamp draws nothing, so it's never hot. A voltage that's shown as `0.000 V` is still compared as the negative number that it is.
+- A loop counts for UNSURE wherever it is on the stretch, even where it leads to no lamp. A stretch with no feed gets no such line.
 - DIM TO allows for every character that's over its limit, and not just those that HOT names.
 - `drop`'s message on standard error gives `load`'s causes, and then low, high and hot, each only if it applies.
 - A picture is never scaled or cropped. Its blank lines are skipped, a color where there's no lamp is ignored, and a lamp with no color is a mistake.

@@ -150,7 +150,7 @@ HOT: 13:5 carries 2.400 A, limit 2.000 A
 DIM TO: 83%
 ```
 
-**This is an estimate.** It has each lamp draw all of its current from one feed, by one way, but real feeds share current.
+**This is an estimate.** It has each lamp draw all of its current from one feed, by one way, but real current takes every way that it can. An `UNSURE` line, described below, says where that could break a limit.
 
 These lines may stand anywhere above `drawing:`. Each names one or more characters that carry power, written together, and a character gets each setting at most once. Every command checks them, and only `drop` uses them.
 
@@ -166,14 +166,23 @@ Numbers other than currents run from 0 to 10000, with at most three decimals.
 
 Each lamp draws its rating from the feed that `load` charges it to, by the *way* with the fewest characters, which includes the feed and the lamp. Between equal ways, each step back from the lamp is to the first neighbor in reading order that's one step nearer that feed. A character carries the ratings of all the lamps whose ways include it, and each cable of a `#` counts separately. A lamp's voltage is its supply's, less resistance × current for each character on its way. Exact values are compared, but a voltage is shown rounded down to the millivolt, or as `0.000 V` if it's negative.
 
-`drop` prints `load`'s report, and then each feed's lowest lamp, which in a tie is the first in wiring order. Any faults come last, and make it exit with 3:
+`drop` prints `load`'s report, and then each feed's lowest lamp, which in a tie is the first in wiring order. Its findings come last, in this order. `LOW`, `HIGH` and `HOT` make it exit with 3:
 
 | Line | Gives |
 |-|-|
 | `LOW` | A run of lamps that get less than their least. |
 | `HIGH` | A run of lamps whose supply's own voltage is above their most. An unpowered lamp is neither low nor high. |
 | `HOT` | The character on one feed's ways that's the most amps over its limit, or the first in reading order if there's a tie. |
+| `UNSURE` | A connected stretch of power wiring that has two or more feeds, or one feed and a loop, and whose lamps' ratings add up to more than the lowest `limit` of any character on it, even one on no lamp's way. |
 | `DIM TO` | The highest whole percentage of all lamps' ratings at which nothing would be low or hot, or 0% if there's none. |
+
+An `UNSURE` line gives the stretch's first feed in reading order, that sum and that limit, and the lines are in the order of those feeds. A cable that only crosses itself at a `#` is no loop.
+
+```
+UNSURE: the wiring fed at 10:2 may share 5.000 A unevenly, lowest limit 3.000 A
+```
+
+The sum is a worst case, in which one character carries the current of all the lamps. So the line is only a warning, and doesn't change the exit code, standard error or `DIM TO`. For a definite answer, cut the power between feeds, and in loops, with `~` or `!`.
 
 ## Positions and pictures
 The *grid* is the drawing without the lines and columns that hold no lamp. A position's x and y count from 0 at its top left.

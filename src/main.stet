@@ -12,7 +12,9 @@ import ./picture
 import ./reports
 import ./sketch { Sketch }
 import ./source { Mistake }
+import ./unsure
 import ./ways { Ways }
+import ./wiring
 
 // Follows the light strips in a wiring sketch.
 data Options { command: Command }
@@ -97,7 +99,7 @@ fn run(command: Command) {
       and sums == estimated
   }
 
-  claim before reports.drop(_, judged) { last Drops.of returned found and judged == found }
+  claim before reports.drop(_, judged, _) { last Drops.of returned found and judged == found }
 
   // No command succeeds without taking its steps, and then printing what they gave.
   claim if succeeds {
@@ -141,7 +143,8 @@ fn run(command: Command) {
       paths = Ways.of(drawn.pieces, totals.nearest)
       sums = Estimate.of(drawn, lamps, paths) catch mistake { fail refusal(file, mistake) }
       found = Drops.of(drawn, lamps, totals, sums)
-      print(reports.drop(totals, found))
+      warnings = unsure.find(drawn, wiring.links(drawn.pieces, :power), totals.nearest)
+      print(reports.drop(totals, found, warnings))
       if not (totals.is_sound() and found.is_sound()) {
         message = "{file.text()}: {reports.drop_fault(totals, found)}"
         fail Failure { exit_code: exit_power_fault, message }

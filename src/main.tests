@@ -368,6 +368,8 @@ test "drop passes a strip that's right at its limits" with scenarios {
     feed  at      lowest  lamp
     A     10:2   4.400 V  C:4
     A     10:13  4.400 V  C:5
+
+    UNSURE: the wiring fed at 10:2 may share 0.480 A unevenly, lowest limit 0.240 A
     """
   expect_drop(wall, printed(report))
 }
@@ -566,6 +568,7 @@ test "840 lamps that are fed at both ends pass load, but not drop" with scenario
       LOW: C:20-819 at 31:23
       HOT: 31:3 carries 25.200 A, limit 5.000 A
       HOT: 31:842 carries 25.200 A, limit 5.000 A
+      UNSURE: the wiring fed at 31:2 may share 50.400 A unevenly, lowest limit 5.000 A
       DIM TO: 9%
       """
     expect run_command("drop wall")

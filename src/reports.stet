@@ -6,6 +6,7 @@ import ./joined_supplies { Group }
 import ./layout { Chain, Lamp, Layout }
 import ./loads { FeedLoad, Loads, SupplyLoad }
 import ./units
+import ./unsure { Warning }
 
 // Lists the chains, and then shows each lamp's number at its position.
 pub fn numbers(plan: Layout) -> Text {
@@ -115,10 +116,11 @@ fn joined_list(groups: [Group]) -> Text {
   output
 }
 
-pub fn drop(totals: Loads, found: Drops) -> Text {
+pub fn drop(totals: Loads, found: Drops, warnings: [Warning]) -> Text {
   var sections: List<Text> = [load(totals)]
   if not found.lowest.is_empty() { sections.push(lowest_table(found.lowest)) }
-  if not found.is_sound() { sections.push(fault_list(found)) }
+  findings = finding_list(found, warnings)
+  if not findings.is_empty() { sections.push(findings) }
   sections.join("\n")
 }
 
@@ -142,13 +144,19 @@ fn lowest_table(feeds: [Lowest]) -> Text {
   unicode.format_table(rows, [:left, :left, :right])
 }
 
-fn fault_list(found: Drops) -> Text {
+fn finding_list(found: Drops, warnings: [Warning]) -> Text {
   var output = ""
   for run in runs(found.low) { output.add("LOW: {run.label()} at {run.first.place}\n") }
   for run in runs(found.high) { output.add("HIGH: {run.label()} at {run.first.place}\n") }
   for spot in found.hot {
     carried = current.text(spot.microamps)
     output.add("HOT: {spot.place} carries {carried}, limit {current.text(spot.limit)}\n")
+  }
+
+  for warning in warnings {
+    risk = "may share {current.text(warning.microamps)} unevenly"
+    limit = current.text(warning.limit)
+    output.add("UNSURE: the wiring fed at {warning.place} {risk}, lowest limit {limit}\n")
   }
 
   if found.dim_to is some(percentage) { output.add("DIM TO: {percentage}%\n") }

@@ -29,6 +29,8 @@ test "$(grep JOINED out)" = 'JOINED: A at 7:1002, B at 9:1'
 { printf 'volts A 5V\nvolts o 4.5V 5.5V\nresistance o 0.001mohm\nlimit o 60A\n'; cat wall; } > wired
 "$PROGRAM" drop wired > out
 grep -q '^A  *10:1002  *4.969 V  C:0$' out
+test "$(tail -n 1 out)" = \
+  'UNSURE: the wiring fed at 10:1002 may share 60000.000 A unevenly, lowest limit 60.000 A'
 
 # With one feed, the last lamp's way is over a million characters long.
 awk '/ooo/ { sub("A", "+") } { print } /^C$/ { print "A" }' wired > one_feed
@@ -40,6 +42,14 @@ test "$(tail -n 5 out)" = 'A     10:1  0.000 V  C:999999
 LOW: C:8-999999 at 11:10
 HOT: 11:2 carries 60000.000 A, limit 60.000 A
 DIM TO: 0%'
+
+# A power wire down the left side closes a loop between the last two rows.
+awk 'NR == 2008 { $0 = ":" substr($0, 2) } { print }' one_feed > looped
+code=0
+"$PROGRAM" drop looped > out 2> err || code=$?
+test "$code" = 3
+test "$(grep UNSURE out)" = \
+  'UNSURE: the wiring fed at 10:1 may share 60000.000 A unevenly, lowest limit 60.000 A'
 
 "$PROGRAM" map wall > out
 test "$(tail -n 1 out)" = C,999999,0,999,2004,2
