@@ -712,6 +712,72 @@ test "UNSURE lines follow their first feeds' order, between HOT and DIM TO" with
   expect_drop(wall, faulty(report, "the wiring runs hot"))
 }
 
+test "DIM TO brings a supply within its rating too" with scenarios {
+  wall = """
+    lamp o 1A
+    supply A 1A
+    controller C
+    volts A 5V
+    volts o 4.5V 5.5V
+    resistance o 1mohm
+    limit o 3A
+    drawing:
+    CAoooo
+    """
+  report = """
+    feed  at      load  lamps  numbers
+    A     9:2  4.000 A      4  C:0-3
+
+    supply     load   rating  status
+    A       4.000 A  1.000 A  OVERLOADED by 3.000 A
+
+    feed  at    lowest  lamp
+    A     9:2  4.990 V  C:3
+
+    HOT: 9:3 carries 4.000 A, limit 3.000 A
+    DIM TO: 25%
+    """
+  expect_drop(
+    wall,
+    faulty(report, "a lamp is unpowered or a supply is overloaded, and the wiring runs hot"),
+  )
+}
+
+test "DIM TO appears for overloads alone, and leaves out unpowered lamps" with scenarios {
+  wall = """
+    lamp o 1A
+    supply A 2A
+    supply B 1.5A
+    controller C
+    volts AB 5V
+    volts o 4.5V 5.5V
+    resistance o 1mohm
+    drawing:
+    CAoo~Boo~Ao~oooo
+    """
+  report = """
+    feed  at       load  lamps  numbers
+    A     9:2   2.000 A      2  C:0-1
+    B     9:6   2.000 A      2  C:2-3
+    A     9:10  1.000 A      1  C:4
+
+    supply     load   rating  status
+    A       3.000 A  2.000 A  OVERLOADED by 1.000 A
+    B       2.000 A  1.500 A  OVERLOADED by 0.500 A
+
+    UNPOWERED: 4 lamps, needing 4.000 A
+      C:5-8 at 9:13
+
+    feed  at     lowest  lamp
+    A     9:2   4.997 V  C:1
+    B     9:6   4.997 V  C:3
+    A     9:10  4.999 V  C:4
+
+    DIM TO: 66%
+    """
+  expect_drop(wall, faulty(report, "a lamp is unpowered or a supply is overloaded"))
+}
+
 // Runs a command on a sketch with lamp o, supply A and controller C, and these lines from line 4.
 fn expect_commented(command: Str, lines: Str, expected: CommandResult) {
   with_wall([], () => {
