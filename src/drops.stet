@@ -34,11 +34,12 @@ spec fn gets_enough(reading: Reading, percentage: Int) -> Bool {
   reading.supplied * 100 - reading.lost.value() * percentage >= reading.range.least * 100
 }
 
-// Nothing is low or hot when every lamp draws this percentage of its rating.
-spec fn is_safe(drawn: Sketch, found: Estimate, percentage: Int) -> Bool {
+// Nothing is low, hot or overloaded when every lamp draws this percentage of its rating.
+spec fn is_safe(drawn: Sketch, totals: Loads, found: Estimate, percentage: Int) -> Bool {
   (every each in found.readings {
     if each is some(reading) { gets_enough(reading, percentage) }
   })
+    and (every load in totals.supplies { load.microamps * percentage <= load.supply.rating * 100 })
     and every piece in 0..found.microamps.size {
       not is_over_limit(drawn, found.microamps, piece, percentage)
     }
@@ -85,10 +86,10 @@ pub fn Drops.of(drawn: Sketch, lamps: [Lamp], totals: Loads, found: Estimate) ->
       })
 
   // The percentage is the highest that's safe, or 0 if none is.
-  claim (result.dim_to is none) == is_safe(drawn, found, 100)
+  claim (result.dim_to is none) == is_safe(drawn, totals, found, 100)
   claim if result.dim_to is some(highest) {
     0 <= highest < 100 and every percentage in 1..=100 {
-      is_safe(drawn, found, percentage) == (percentage <= highest)
+      is_safe(drawn, totals, found, percentage) == (percentage <= highest)
     }
   }
 

@@ -46,6 +46,7 @@ data Node { cell: Cell, is_underpass: Bool = false }
 data Laid { cell: Cell, fitting: Fitting, controller: Char, number: Int }
 
 const wall_size = 13
+const supply_ratings: List<(Char, Int)> = [('A', 200_000), ('B', 120_000)]
 
 data Wall {
   symbols: Map<Cell, Char> = Map(),
@@ -282,7 +283,7 @@ fn check_load(wall: Wall) {
 
   var exit_code = 0
   expected.push("supply load rating status")
-  for (supply, rating) in [('A', 200_000), ('B', 120_000)] {
+  for (supply, rating) in supply_ratings {
     load = by_supply.get(supply) else 0
     status = if load > rating {
       "OVERLOADED by {amps(load - rating)}"
@@ -561,7 +562,15 @@ fn Circuit.is_hot(self, node: Node, percentage: Int) -> Bool {
   @carried(node) * percentage > limit * 100
 }
 
+fn Circuit.is_overloaded(self, percentage: Int) -> Bool {
+  supply_ratings.any(((supply, rating)) => {
+    charged = @lamps.filter(fed => @symbols[fed.feed] == supply).map(fed => fed.lamp)
+    draw(charged) * percentage > rating * 100
+  })
+}
+
 fn Circuit.is_safe(self, percentage: Int) -> Bool {
+  if @is_overloaded(percentage) { return false }
   not @lamps.any(fed => @is_low(fed, percentage) or fed.way.any(node => @is_hot(node, percentage)))
 }
 
