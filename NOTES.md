@@ -18,6 +18,7 @@ Should `/` still be allowed as a lamp or a feed? If it's one, `Co//o` may be fou
 12. Adding a comment at the end of a line of my drawing changes no command's answer, unless that puts a slash in doubt, as below.
 13. Nothing that I write in a comment is taken for a lamp, a feed or wiring.
 14. `drop` never keeps silent about wiring whose power has more than one way to go, and whose lamps together draw more than a limit on it.
+15. At a DIM TO above 0%, the estimate has nothing low or hot, and no supply overloaded.
 
 ## Other rules
 - A sketch is refused if its signal loops, two controllers share a chain, a controller is drawn twice, the strip leaves an arrow by any side but its tip, or it has no lamps. Only the first mistake that's found is reported.
@@ -36,7 +37,7 @@ Should `/` still be allowed as a lamp or a feed? If it's one, `Co//o` may be fou
 - A lamp with one voltage, or a supply with two, is malformed. A character that's named twice on one line repeats its setting.
 - Each character has its own settings, so `#` takes none from `-` or `|`, and `>` none from `<`.
 - `drop` asks for the settings of an unpowered lamp and of a feed with no lamps, but not of a character that isn't drawn. `0ohm` counts as a resistance.
-- An unpowered lamp draws nothing, so it's never hot. A voltage that's shown as `0.000 V` is still compared as the negative number that it is.
+- An unpowered lamp draws nothing, so it's never hot and doesn't count toward DIM TO. A voltage that's shown as `0.000 V` is still compared as the negative number that it is.
 - A loop counts for UNSURE wherever it is on the stretch, even where it leads to no lamp. A stretch with no feed gets no such line.
 - DIM TO allows for every character that's over its limit, and not just those that HOT names.
 - `drop`'s message on standard error gives `load`'s causes, and then low, high and hot, each only if it applies.

@@ -174,7 +174,7 @@ Each lamp draws its rating from the feed that `load` charges it to, by the *way*
 | `HIGH` | A run of lamps whose supply's own voltage is above their most. An unpowered lamp is neither low nor high. |
 | `HOT` | The character on one feed's ways that's the most amps over its limit, or the first in reading order if there's a tie. |
 | `UNSURE` | A connected stretch of power wiring that has two or more feeds, or one feed and a loop, and whose lamps' ratings add up to more than the lowest `limit` of any character on it, even one on no lamp's way. |
-| `DIM TO` | The highest whole percentage of all lamps' ratings at which nothing would be low or hot, or 0% if there's none. |
+| `DIM TO` | The highest whole percentage of all lamps' ratings at which nothing would be low or hot and no supply overloaded, or 0% if there's none. It appears just when there's one of those three faults. Dimming cures only those three, and does nothing for lamps that are high or unpowered, or for joined supplies. |
 
 An `UNSURE` line gives the stretch's first feed in reading order, that sum and that limit, and the lines are in the order of those feeds. A cable that only crosses itself at a `#` is no loop.
 
@@ -215,7 +215,7 @@ The rules below are proved. Apart from the one on comments, they cover what happ
 - **Ways.** A powered lamp's way runs from the feed that it's charged to, has the fewest characters, passes through no piece twice, and settles ties as above. Each piece carries the ratings of just the lamps whose ways include it.
 - **Voltages.** Every powered lamp's voltage counts each lamp that shares any of its way, once on each shared character. The estimate is refused just when a lamp or a feed has no `volts`, or a lamp has no `resistance`, and the first such piece is the one that's found.
 - **Drop's faults.** Just the lamps that are low or high are listed as such. A piece that's listed as hot is over its limit, and is listed with the right place, current and limit.
-- **DIM TO.** It's worked out just when something is low or hot. It's the highest whole percentage at which nothing would be, or 0 if there's none. A supply may still be overloaded at that percentage.
+- **DIM TO.** It's worked out just when something is low or hot, or a supply is overloaded. It's the highest whole percentage at which none of those would be so, or 0 if there's none.
 - **Drop's verdict.** Its check passes just when nothing is low, high or hot. `drop` can't exit with 0 unless that check and `load`'s both pass.
 - **Colors.** A picture is painted just when it has the grid's size and a color for every lamp. Each lamp gets the color at its position, in its own channel order.
 - **Results.** No result is printed for a sketch or a picture that's refused. A command exits with 0 only if it took all of its steps and passed their result on to be printed.

@@ -3,7 +3,7 @@ import big
 import ./current { Rating }
 import ./estimate { Estimate, Reading }
 import ./layout { Lamp }
-import ./loads { FeedLoad, Loads }
+import ./loads { FeedLoad, Loads, SupplyLoad }
 import ./nearest { Reach }
 import ./sketch { Sketch }
 import ./source { Place }
@@ -20,7 +20,7 @@ pub data Drops {
   low: List<Lamp>,
   high: List<Lamp>,
   hot: List<HotSpot>,  // the worst on each feed's ways
-  dim_to: Int?,        // a percentage, if anything is low or hot
+  dim_to: Int?,        // a percentage, if anything is low, hot or overloaded
 }
 
 spec fn is_over_limit(drawn: Sketch, currents: [i128], piece: Size, percentage: Int) -> Bool {
@@ -99,7 +99,7 @@ pub fn Drops.of(drawn: Sketch, lamps: [Lamp], totals: Loads, found: Estimate) ->
     low: lamps.filter(lamp => found.readings[lamp.piece] is some(reading) and reading.is_low()),
     high: lamps.filter(lamp => found.readings[lamp.piece] is some(reading) and reading.is_high()),
     hot: worst_by_feed(spots),
-    dim_to: dimming(found.readings, spots),
+    dim_to: dimming(found.readings, spots, totals.supplies),
   }
 }
 
@@ -170,18 +170,21 @@ fn worst_by_feed(spots: [HotSpot]) -> List<HotSpot> {
 }
 
 // Dimming scales every current and every loss alike, so each fault allows a percentage of its own.
-fn dimming(readings: [Reading?], spots: [HotSpot]) -> Int? {
+fn dimming(readings: [Reading?], spots: [HotSpot], supplies: [SupplyLoad]) -> Int? {
   claim if result is some(highest) { 0 <= highest < 100 }
   claim every percentage in 1..=100 {
     (percentage <= (result else 100))
       == ((every each in readings {
         if each is some(reading) { gets_enough(reading, percentage) }
-      }) and every spot in spots { spot.microamps * percentage <= spot.limit * 100 })
+      })
+        and (every spot in spots { spot.microamps * percentage <= spot.limit * 100 })
+        and every load in supplies { load.microamps * percentage <= load.supply.rating * 100 })
   }
 
   for_lamps = readings.filter_map(reading => lamp_percentage(try reading))
-  for_spots = spots.map(spot_percentage)
-  (for_lamps + for_spots).min()
+  for_spots = spots.filter_map(spot => current_percentage(spot.microamps, spot.limit))
+  for_supplies = supplies.filter_map(load => current_percentage(load.microamps, load.supply.rating))
+  (for_lamps + for_spots + for_supplies).min()
 }
 
 fn lamp_percentage(reading: Reading) -> Int? {
@@ -198,13 +201,14 @@ fn lamp_percentage(reading: Reading) -> Int? {
   share.quotient.to_int() else panic("a low lamp's percentage is under 100")
 }
 
-fn spot_percentage(spot: HotSpot) -> Int {
-  claim 0 <= result < 100
+fn current_percentage(microamps: i128, most: Rating) -> Int? {
+  claim if result is some(highest) { 0 <= highest < 100 }
   claim every percentage in 1..=100 {
-    (spot.microamps * percentage <= spot.limit * 100) == (percentage <= result)
+    (microamps * percentage <= most * 100) == (percentage <= (result else 100))
   }
 
-  Int(i128(spot.limit) * 100 / spot.microamps)
+  if microamps <= most { return none }
+  Int(i128(most) * 100 / microamps)
 }
 
 pub fn Drops.is_sound(self) -> Bool { @low.is_empty() and @high.is_empty() and @hot.is_empty() }

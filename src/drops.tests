@@ -54,6 +54,16 @@ test "no dimming helps a lamp whose supply is under its least" {
   expect drops_of(ideal(["volts B 4.4V"], ["CBo"])).dim_to is none
 }
 
+test "dimming may bring a supply right to its rating, over all of its feeds" {
+  (rating, percentage) = each(("119.999mA", 99), ("60mA", 50), ("59.999mA", 49), ("0A", 0))
+  expect drops_of(ideal([], ["CAo~Ao"]).replace("200mA", rating)).dim_to == percentage
+}
+
+test "a supply that's at its rating, or has no load, needs no dimming" {
+  expect drops_of(ideal([], ["CAoo~oo"]).replace("120mA", "0A").replace("200mA", "120mA")).dim_to
+    is none
+}
+
 test "the largest ratings and resistances are still compared exactly" {
   settings: [Str] = [
     "volts A 10000V",
