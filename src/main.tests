@@ -895,3 +895,13 @@ test "every command refuses a row of slash lamps, and doesn't leave it out" with
   stderr = "lightstrip: wall:8:3: {message}\n"
   expect_commented(command, lines, CommandResult { exit_code: 1, stderr })
 }
+
+test "every command refuses a slash as a lamp, so a typo can't turn lamps into a comment"
+    with scenarios {
+  command = each("numbers wall", "load wall", "drop wall", "map wall", "paint wall flag")
+  wall = "lamp o 60mA\nlamp / 60mA\nsupply A 100mA\ncontroller C\ndrawing:\nCAo//oo0oo\n"
+  stderr = "lightstrip: wall:2:1: '/' is kept for comments, so choose another character\n"
+  scenarios.run(main, autostart: false, files: [("wall", wall), ("flag", "r")], () => {
+    expect run_command(command) == CommandResult { exit_code: 1, stderr }
+  })
+}
