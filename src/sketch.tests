@@ -28,24 +28,26 @@ test "what stands before a comment is checked as usual" {
 }
 
 // The drawing is on line 4.
-fn with_slash(declaration: Str, row: Str) -> Text { "{declaration}\nlamp ● 1A\ndrawing:\n{row}" }
+fn with_declaration(declaration: Str, row: Str) -> Text {
+  "{declaration}\nlamp ● 1A\ndrawing:\n{row}"
+}
 
 test "a declared slash is drawn, and may have a comment after it" {
   declaration = each("lamp / 1A", "supply / 1A", "controller /")
   comment = each("", " // top step", "\t// ● top // step")
-  expect places(with_slash(declaration, "●/{comment}")) == "4:1 4:2"
-  expect places(with_slash(declaration, "/●//top")) == "4:1 4:2"
+  expect places(with_declaration(declaration, "●/{comment}")) == "4:1 4:2"
+  expect places(with_declaration(declaration, "/●//top")) == "4:1 4:2"
 }
 
 test "slashes that could be lamps or feeds aren't skipped as a comment" {
   declaration = each("lamp / 1A", "supply / 1A")
   row = each("●-//", "●-//●\t", "●-/// top", "●-//// top", "●-//● // top", "● //-+", "● // ●")
-  expect refusal(() => parse(with_slash(declaration, row)))
+  expect refusal(() => parse(with_declaration(declaration, row)))
     == "4:3: '//' could be a comment or part of the drawing, so choose another character for '/'"
 }
 
 test "two slashes can't be a controller, so they're a comment" {
-  expect places(with_slash("controller /", "/●//●")) == "4:1 4:2"
+  expect places(with_declaration("controller /", "/●//●")) == "4:1 4:2"
 }
 
 test "a sketch needs a drawing with lamps" {
@@ -66,7 +68,7 @@ test "a controller is drawn once" {
 
 // Describes the pieces of a drawing of one row, or the mistake in it.
 fn reading(declaration: Str, row: Str) -> Text {
-  text = with_slash(declaration, row)
+  text = with_declaration(declaration, row)
   places(text) catch _ { refusal(() => parse(text)) }
 }
 
@@ -84,4 +86,19 @@ test "a comment changes a row's reading only by putting a declared slash in doub
   (before, after) = (reading(declaration, row), reading(declaration, row + comment))
   is_in_doubt = not declaration.is_empty() and after.contains("could be a comment")
   expect after == before or is_in_doubt
+}
+
+test "whatever character is declared, a row of it is read in full or refused" {
+  form = each("lamp _ 1A", "supply _ 1A", "controller _")
+  symbol = "{Char(u8(each(33..127)))}"
+  marks: [Str] = [symbol, "●", "×"]
+  for first in marks {
+    for second in marks {
+      for third in marks {
+        row = "●{first}{second}{third}"
+        drawn = parse(with_declaration(form.replace("_", symbol), row)) catch _ { continue }
+        expect drawn.pieces.map(piece => "{piece.symbol}").join("") == row
+      }
+    }
+  }
 }
