@@ -1,8 +1,5 @@
 # Notes
 
-## Open question
-Should `/` still be allowed as a lamp or a feed? If it's one, `Co//o` may be four lamps, or one and a comment, and `Co/// top` may be two or one. Taking the first `//` for a comment would drop lamps without a word, against rule 2. So for now such a line is refused, though that's an exception to rule 12. Forbidding `/` would remove the exception, but would also refuse sketches that use only single slashes.
-
 ## Rules that must always hold
 1. The lamps on a chain are numbered one after another, in the order that the signal reaches them. Plain cable uses no numbers.
 2. Every lamp that I drew gets exactly one number, or the sketch is refused.
@@ -15,7 +12,7 @@ Should `/` still be allowed as a lamp or a feed? If it's one, `Co//o` may be fou
 9. Every powered lamp's voltage counts each lamp that shares any of its way, once on each shared character.
 10. `drop` never exits with 0 if anything is low, high or hot, or `load` fails.
 11. Only `drop` needs `volts`, `resistance` and `limit` lines, and correct ones change no other command's answer.
-12. Adding a comment at the end of a line of my drawing changes no command's answer, unless that puts a slash in doubt, as below.
+12. Adding a comment at the end of a line of my drawing changes no command's answer.
 13. Nothing that I write in a comment is taken for a lamp, a feed or wiring.
 14. `drop` never keeps silent about wiring whose power has more than one way to go, and whose lamps together draw more than a limit on it.
 15. At a DIM TO above 0%, the estimate has nothing low or hot, and no supply overloaded.
@@ -29,7 +26,7 @@ Should `/` still be allowed as a lamp or a feed? If it's one, `Co//o` may be fou
 - Chains are listed in the order that their controllers appear in the drawing, feeds likewise, and supplies in the order that they're declared.
 - What's declared needn't be drawn. A supply with no feeds is listed with no load.
 - A declared character is one column wide, isn't one that draws wiring, and is declared once. A tab inside a drawing is refused, unless it's at the end of a line, just before a comment or in one.
-- If `/` is a lamp or a feed, a line is refused at its first `//` when it could all be drawing from there to its end, or to a later `//`, which may overlap the first. Otherwise the first `//` always starts a comment, so `Coo///` has no stray slash.
+- The first `//` always starts a comment, so `Coo///` has no stray slash.
 - A rating is a whole number of microamps, and nothing is rounded. A load that equals its supply's rating isn't an overload, and no safety margin is added.
 - Only `load` and `drop` look at the power, so the other commands work on a sketch with no feeds.
 - Mistakes are looked for in the lines that declare characters, then in the `volts`, `resistance` and `limit` lines from the top, and then in the drawing.

@@ -113,7 +113,7 @@ A line names each supply once, at its first feed on that stretch. Those feeds ar
 
 In the drawing, a line with only a comment is an empty line. It parts the wiring above it from the wiring below it, and counts in line numbers.
 
-It's best not to declare `/` as a lamp or a feed. If you do, a line whose `//` could also be part of the drawing is refused, such as `Co//o`, `Co/// top` or `Co // ooo`. `Co/ // top` is fine.
+So that `//` has one meaning, `/` can't be declared as a lamp, a supply or a controller. A picture may use it for a color.
 
 ## Voltage drop
 A strip can pass `load` and still be dark at its far end, or too hot at its near one. `drop` checks for both. This is examples/shelf.sketch:
@@ -226,7 +226,7 @@ It's also proved that following the chains, numbering and placing the lamps, and
 
 These are also only tested:
 - Reading the files: that well-formed ones are accepted, that no lamp or other drawn character is skipped, and that each character gets the right meaning, place, rating and settings. Every pair of neighboring characters is tried against the table above.
-- That the commands' answers are the same with comments as without, and which lines are refused when `/` is a lamp or a feed.
+- That the commands' answers are the same with comments as without, and that `/` can't be declared in a sketch.
 - That `drop`'s table shows each feed's lowest lamp and its voltage, that every feed with a hot piece gets a HOT line for its worst one, and the order of those rows.
 - The text that each command prints, and the wording and place of each mistake.
 - That a command exits with 0 when all is well, and which code it gives when it isn't.

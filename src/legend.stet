@@ -83,6 +83,10 @@ pub fn parse(lines: [Str]) -> Legend {
       fail Mistake { place, message: "'{symbol}' draws wiring, so choose another character" }
     }
 
+    if symbol == '/' {
+      fail Mistake { place, message: "'/' is kept for comments, so choose another character" }
+    }
+
     if declared.has(symbol) {
       fail Mistake { place, message: "'{symbol}' is declared twice" }
     }

@@ -891,8 +891,7 @@ test "every command refuses a row of slash lamps, and doesn't leave it out" with
         |
       //+
     """
-  message = "'//' could be a comment or part of the drawing, so choose another character for '/'"
-  stderr = "lightstrip: wall:8:3: {message}\n"
+  stderr = "lightstrip: wall:4:1: '/' is kept for comments, so choose another character\n"
   expect_commented(command, lines, CommandResult { exit_code: 1, stderr })
 }
 

@@ -108,26 +108,9 @@ fn parse_drawing(lines: [Str], first_row: Size, symbols: Legend) -> List<Piece> 
         pieces.push(Piece { place, symbol, part })
       }
     }
-
-    if row.size < lines[index].size and could_be_drawn(lines[index][row.size..], symbols) {
-      fail Mistake {
-        place: Place { line: index + 1, column: row.char_count() + 1 },
-        message: "'//' could be a comment or part of the drawing, so choose another character for '/'",
-      }
-    }
   }
 
   pieces
-}
-
-// If '/' is a lamp or a feed, what looks like a comment may be meant as drawing, up to the line's
-// end or a later "//". Skipping it would lose lamps or feeds without a word.
-fn could_be_drawn(comment: Str, symbols: Legend) -> Bool {
-  if symbols.parts('/') is not some([:lamp(_) | :feed(_)]) { return false }
-
-  // Only one slash is passed over, since "///" may be a lamp and then a comment.
-  rest = source.without_comment(comment[1..])
-  rest.trim_end().chars.all(symbol => symbols.parts(symbol) is not none)
 }
 
 // Two chains with one name would have lamps that nothing tells apart.

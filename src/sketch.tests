@@ -32,22 +32,11 @@ fn with_declaration(declaration: Str, row: Str) -> Text {
   "{declaration}\nlamp ● 1A\ndrawing:\n{row}"
 }
 
-test "a declared slash is drawn, and may have a comment after it" {
-  declaration = each("lamp / 1A", "supply / 1A", "controller /")
-  comment = each("", " // top step", "\t// ● top // step")
-  expect places(with_declaration(declaration, "●/{comment}")) == "4:1 4:2"
-  expect places(with_declaration(declaration, "/●//top")) == "4:1 4:2"
-}
-
-test "slashes that could be lamps or feeds aren't skipped as a comment" {
-  declaration = each("lamp / 1A", "supply / 1A")
-  row = each("●-//", "●-//●\t", "●-/// top", "●-//// top", "●-//● // top", "● //-+", "● // ●")
+test "a slash can't be declared, whether or not it's drawn" {
+  declaration = each("lamp / 1A", "supply / 1A", "controller /", "controller / from 1 // main")
+  row = each("●", "●/", "/●//top", "●-//●", "●-/// top", "● // ●")
   expect refusal(() => parse(with_declaration(declaration, row)))
-    == "4:3: '//' could be a comment or part of the drawing, so choose another character for '/'"
-}
-
-test "two slashes can't be a controller, so they're a comment" {
-  expect places(with_declaration("controller /", "/●//●")) == "4:1 4:2"
+    == "1:1: '/' is kept for comments, so choose another character"
 }
 
 test "a sketch needs a drawing with lamps" {
@@ -67,8 +56,8 @@ test "a controller is drawn once" {
 }
 
 // Describes the pieces of a drawing of one row, or the mistake in it.
-fn reading(declaration: Str, row: Str) -> Text {
-  text = with_declaration(declaration, row)
+fn reading(row: Str) -> Text {
+  text = with_declaration("", row)
   places(text) catch _ { refusal(() => parse(text)) }
 }
 
@@ -76,16 +65,14 @@ fn any_row() -> Text {
   List.filled_by(3, _ => Text(each("●", "/", " ", "x"))).join("")
 }
 
-test "a comment changes a row's reading only by putting a declared slash in doubt" {
-  (declaration, row) = (each("", "lamp / 1A", "supply / 1A"), any_row())
+test "a comment doesn't change a row's reading" {
+  row = any_row()
   comment = each(" //", " // ●", " ///", " // top", "//", "//●", "// top")
 
   // A stray slash that touches a comment becomes its start.
-  if declaration.is_empty() and row.ends_with("/") and comment.starts_with("/") { return }
+  if row.ends_with("/") and comment.starts_with("/") { return }
 
-  (before, after) = (reading(declaration, row), reading(declaration, row + comment))
-  is_in_doubt = not declaration.is_empty() and after.contains("could be a comment")
-  expect after == before or is_in_doubt
+  expect reading(row + comment) == reading(row)
 }
 
 test "whatever character is declared, a row of it is read in full or refused" {
