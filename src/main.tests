@@ -904,3 +904,23 @@ test "every command refuses a slash as a lamp, so a typo can't turn lamps into a
     expect run_command(command) == CommandResult { exit_code: 1, stderr }
   })
 }
+
+const swallowed = "this comment goes on after a carriage return, so end its line with LF or CR LF"
+
+test "every command refuses a comment that would swallow rows or a limit" with scenarios {
+  command = each("numbers wall", "load wall", "drop wall", "map wall", "paint wall flag")
+  (lines, place) = each(
+    ("drawing:\nCAoo+ // top\r    |\r oooo\r", "5:7"),
+    ("// thin strip\rlimit o 1mA\ndrawing:\nCAoo", "4:1"),
+  )
+  stderr = "lightstrip: wall:{place}: {swallowed}\n"
+  expect_commented(command, lines, CommandResult { exit_code: 1, stderr })
+}
+
+test "paint refuses a comment that would swallow a color" with scenarios {
+  with_wall(["Co"], () => {
+    write_file("flag", "// dusk\rcolor r 100000\npicture:\nr")
+    expect run_command("paint wall flag")
+      == CommandResult { exit_code: 1, stderr: "lightstrip: flag:1:1: {swallowed}\n" }
+  })
+}
