@@ -31,3 +31,20 @@ pub fn refusal<T>(attempt: fn() -> T fails Mistake) -> Text {
 
   "accepted"
 }
+
+// Gives each line a comment or none, and any ending that an editor would show as a line break.
+pub fn with_any_endings(lines: [Str], choices: [(Bool, LineEnd)]) -> Text {
+  var text = ""
+  for index, line in lines {
+    (has_comment, end) = choices.get(index) else (false, LineEnd.lf)
+    text.add("{line}{if has_comment { " // note" } else { "" }}{end.characters}")
+  }
+
+  text
+}
+
+pub table LineEnd | characters: Str {
+  lf              | "\n"
+  cr_lf           | "\r\n"
+  cr              | "\r"
+}

@@ -1,4 +1,4 @@
-import ./helpers
+import ./helpers { LineEnd }
 
 fn refusal(text: Str) -> Text { helpers.refusal(() => parse(text)) }
 
@@ -39,4 +39,16 @@ test "mistakes are refused with their place" {
   digits = each("fff", "ff880000", "gg0000", "+12345", "##ff8800")
   expect refusal("color o {digits}\npicture:")
     == "1:1: '{digits}' isn't six hex digits, such as ff8800"
+}
+
+test "however its lines end, all of a picture is read or it's refused" (
+  choices: [(Bool, LineEnd); 4],
+) {
+  lines: [Str] = ["", "color r 100000", "color g 001000", "picture:", "rg", "gr"]
+  found = colors(helpers.with_any_endings(lines, choices)) catch _ {
+    expect choices.any(((_, end)) => end is :cr)
+    return
+  }
+
+  expect found == "100000 001000; 001000 100000"
 }

@@ -1,4 +1,4 @@
-import ./helpers { refusal, sketch_of }
+import ./helpers { LineEnd, refusal, sketch_of }
 
 fn places(text: Str) -> Text { parse(text).pieces.map(piece => "{piece.place}").join(" ") }
 
@@ -88,4 +88,17 @@ test "whatever character is declared, a row of it is read in full or refused" {
       }
     }
   }
+}
+
+test "however its lines end, all of a sketch is read or it's refused" (
+  choices: [(Bool, LineEnd); 7],
+) {
+  lines: [Str] = ["lamp o 1A", "", "limit o 2A", "drawing:", "oo+", "  |", "ooo"]
+  drawn = parse(helpers.with_any_endings(lines, choices)) catch _ {
+    expect choices.any(((_, end)) => end is :cr)
+    return
+  }
+
+  expect drawn.pieces.map(piece => "{piece.symbol}").join("") == "oo+|ooo"
+  expect drawn.settings(0).limit == 2_000_000
 }
