@@ -12,7 +12,7 @@
 9. Every powered lamp's voltage counts each lamp that shares any of its way, once on each shared character.
 10. `drop` never exits with 0 if anything is low, high or hot, or `load` fails.
 11. Only `drop` needs `volts`, `resistance` and `limit` lines, and correct ones change no other command's answer.
-12. Adding a comment at the end of a line of my drawing changes no command's answer.
+12. Adding a comment at the end of a line of my drawing changes no command's answer, unless the comment goes on after a carriage return, which is refused.
 13. Nothing that I write in a comment is taken for a lamp, a feed or wiring.
 14. `drop` never keeps silent about wiring whose power has more than one way to go, and whose lamps together draw more than a limit on it.
 15. At a DIM TO above 0%, the estimate has nothing low or hot, and no supply overloaded.
@@ -29,7 +29,8 @@
 - The first `//` always starts a comment, so `Coo///` has no stray slash.
 - A rating is a whole number of microamps, and nothing is rounded. A load that equals its supply's rating isn't an overload, and no safety margin is added.
 - Only `load` and `drop` look at the power, so the other commands work on a sketch with no feeds.
-- Mistakes are looked for in the lines that declare characters, then in the `volts`, `resistance` and `limit` lines from the top, and then in the drawing.
+- A comment that goes on after a carriage return is named, at its `//`, before any other mistake in its file. In a picture with no `picture:` line, every line is checked for one, since it may have swallowed that line.
+- Other mistakes are looked for in the lines that declare characters, then in the `volts`, `resistance` and `limit` lines from the top, and then in the drawing.
 - A voltage, resistance, length or area has no sign or exponent. Its limits are on the number as it's written, so `20000mohm` and `5.0000V` are refused, though `20ohm` and `5V` are fine. A `limit` is read like a rating.
 - A lamp with one voltage, or a supply with two, is malformed. A character that's named twice on one line repeats its setting.
 - Each character has its own settings, so `#` takes none from `-` or `|`, and `>` none from `<`.

@@ -109,9 +109,11 @@ JOINED: A at 6:2, B at 6:6
 A line names each supply once, at its first feed on that stretch. Those feeds are in reading order, and the lines are in the order of their first feeds.
 
 ## Comments
-`//` starts a comment anywhere in a sketch, above `drawing:` or beside the drawing. It needs no space before it, runs to the end of its line and may hold any text. None of it is drawn or printed, and nothing connects to it. A single slash starts no comment, and a picture's rows have none.
+`//` starts a comment anywhere in a sketch, above `drawing:` or beside the drawing. It needs no space before it, runs to the end of its line and may hold any text, with one exception below. None of it is drawn or printed, and nothing connects to it. A single slash starts no comment, and a picture's rows have none.
 
 In the drawing, a line with only a comment is an empty line. It parts the wiring above it from the wiring below it, and counts in line numbers.
+
+Lines end in LF or CR LF. Some editors also break a line at a bare carriage return, so a comment could swallow what looks like the next line. A comment is therefore refused if a carriage return in it is followed on that line by anything but spaces, tabs and carriage returns. That goes for the comments among a picture's colors too.
 
 So that `//` has one meaning, `/` can't be declared as a lamp, a supply or a controller. A picture may use it for a color.
 

@@ -35,6 +35,9 @@ pub fn Picture.color_at(self, position: Position) -> Color? {
 pub fn parse(text: Str) -> Picture {
   lines = text.lines()
   heading = source.find_heading(lines, "picture:")
+
+  // The rows have no comments. But if no heading was found, a comment may have swallowed it.
+  source.check_comments(if heading is some(index) { lines[..index + 1] } else { lines })
   (palette_end, first_row) = if heading is some(index) { (index, index + 1) } else { (0, 0) }
   palette = parse_palette(lines[..palette_end])
   var rows = List<List<Color?>>()

@@ -28,6 +28,13 @@ test "a space has no color, and a blank line is no row" {
 test "a picture's rows have no comments" {
   expect colors("color / 010203\npicture:\nr//g") == "ff0000 010203 010203 00ff00"
   expect refusal("rg // top").starts_with("1:4: '/' isn't a color")
+  expect refusal("color / 010203\npicture:\nr//\rg").starts_with("3:4: '\r' isn't a color")
+}
+
+test "a comment can't swallow a picture's heading or its first row" {
+  (text, place) =
+    each(("color o ff8800\n// dusk\rpicture:\no", "2:1"), ("picture: // dusk\rr\ng", "1:10"))
+  expect refusal(text).starts_with("{place}: this comment goes on after a carriage return")
 }
 
 test "mistakes are refused with their place" {

@@ -55,6 +55,7 @@ pub fn Sketch.settings(self, piece: Size) -> Settings { @properties.get(@pieces[
 
 pub fn parse(text: Str) -> Sketch {
   lines = text.lines()
+  source.check_comments(lines)
   heading = source.find_heading(lines, "drawing:")
     else fail Mistake { message: "expected a line that says 'drawing:', above the drawing" }
   symbols = legend.parse(lines[..heading])

@@ -15,8 +15,28 @@ test "what an editor adds unseen is ignored" {
 }
 
 test "a comment draws nothing, and needs no space before it" {
-  comment = each("//", "//oA-", " \t// top step", "///", "// one // two", "//\t階段 \r é")
+  comment = each("//", "//oA-", " \t// top step", "///", "// one // two", "//\t階段 é\r \t\r")
   expect places(sketch_of(["Co{comment}", comment, " o{comment}"])) == "11:1 11:2 13:2"
+}
+
+test "a comment is refused if more than blanks follow a carriage return in it" {
+  rest = each("\r é", "\r\r\t/", " a\r b\r", "\r\u{c}", "\r\u{a0}")
+  expect refusal(() => parse("lamp ● 1A\ndrawing:\n●● //{rest}\r\n"))
+    == "3:4: this comment goes on after a carriage return, so end its line with LF or CR LF"
+}
+
+test "such a comment is named, and not a mistake that its hidden line leads to" {
+  (text, place) = each(
+    ("lamp o 1A\n// wall\rdrawing:\no", "2:1"),
+    ("lamp o 1A\ndrawing: // wall\ro", "2:10"),
+    ("limit o 1A\n// lamps\rlamp o 1A\ndrawing:\no", "2:1"),
+  )
+  expect refusal(() => parse(text)).starts_with("{place}: this comment goes on")
+}
+
+test "a comment may have a carriage return before it, and hold any other line break" {
+  comment = each("\r// top", "// a\u{b}b\u{c}c\u{85}d\u{2028}e")
+  expect places(sketch_of(["Co{comment}"])) == "11:1 11:2"
 }
 
 test "what stands before a comment is checked as usual" {

@@ -49,6 +49,32 @@ pub proof fn comment_is_ignored(line: Str, comment: Str, commented: Str) {
   claim without_comment(commented) == without_comment(line)
 }
 
+// A carriage return in the line's comment is followed by more than blanks.
+spec fn hides_a_line(line: Str) -> Bool {
+  any later in 0..line.size {
+    line[later] is not ' ' | '\t' | '\r'
+      and any at in without_comment(line).size..later { line[at] == '\r' }
+  }
+}
+
+const blanks = ascii_set(" \t\r")
+
+// Some editors show a bare carriage return as a line break. What follows one in a comment would
+// then look like a line of its own, and be skipped without a word.
+pub fn check_comments(lines: [Str]) {
+  claim fails == any line in lines { hides_a_line(line) }
+
+  for index, line in lines {
+    before = without_comment(line)
+    if line.bytes[before.size..].trim_end_chars(blanks).has('\r') {
+      fail Mistake {
+        place: Place { line: index + 1, column: before.char_count() + 1 },
+        message: "this comment goes on after a carriage return, so end its line with LF or CR LF",
+      }
+    }
+  }
+}
+
 // Returns the index of the line that ends a file's declarations.
 pub fn find_heading(lines: [Str], heading: Str) -> Size? {
   lines.find_where(line => without_comment(line).trim() == heading)
