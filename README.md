@@ -203,7 +203,7 @@ rrrrmmbb
 
 ## What's proved, and what's tested
 The rules below are proved. Apart from the one on comments, they cover what happens after the files are read and before the answer is put into text. A *piece* is one drawn character, or one cable of a `#`.
-- **Comments.** A line is cut at its first `//`, and every piece comes from a character before that cut. Adding a comment leaves the same text before the cut, unless the line ended in a slash that the comment touches.
+- **Comments.** A line is cut at its first `//`, and every piece comes from a character before that cut. Adding a comment leaves the same text before the cut, unless the line ended in a slash that the comment touches. The check of comments fails just when one goes on after a carriage return.
 - **Joins.** Two pieces are joined, for the signal or for power, just when they're neighbors, both carry it, and each connects on the side that faces the other.
 - **Chains.** Each controller has one chain, which follows the signal wiring to its end. It never splits, loops or meets another chain. It never enters an arrow by its tip, or leaves one any other way. Every lamp is on exactly one chain.
 - **Arrows.** Every arrow is on a chain, and one that ends a chain points the way that the signal runs. Of the arrows that break these two rules, the first in reading order is the one that's found. The wiring is refused only if it breaks a rule for arrows or for chains.
@@ -217,20 +217,21 @@ The rules below are proved. Apart from the one on comments, they cover what happ
 - **Ways.** A powered lamp's way runs from the feed that it's charged to, has the fewest characters, passes through no piece twice, and settles ties as above. Each piece carries the ratings of just the lamps whose ways include it.
 - **Voltages.** Every powered lamp's voltage counts each lamp that shares any of its way, once on each shared character. The estimate is refused just when a lamp or a feed has no `volts`, or a lamp has no `resistance`, and the first such piece is the one that's found.
 - **Drop's faults.** Just the lamps that are low or high are listed as such. A piece that's listed as hot is over its limit, and is listed with the right place, current and limit.
+- **UNSURE.** A stretch is listed just when it has two feeds, or a feed and a loop, and its lamps' ratings add up to more than a limit on it. A loop is three or more different pieces, each joined to the next, and the last to the first. Each stretch is listed once, in order, with its first feed, that sum and its lowest limit.
 - **DIM TO.** It's worked out just when something is low or hot, or a supply is overloaded. It's the highest whole percentage at which none of those would be so, or 0 if there's none.
 - **Drop's verdict.** Its check passes just when nothing is low, high or hot. `drop` can't exit with 0 unless that check and `load`'s both pass.
 - **Colors.** A picture is painted just when it has the grid's size and a color for every lamp. Each lamp gets the color at its position, in its own channel order.
 - **Results.** No result is printed for a sketch or a picture that's refused. A command exits with 0 only if it took all of its steps and passed their result on to be printed.
 
-The proofs about `drop` are about its estimate, so real wiring can run hot though `drop` passes it. Where feeds share a strip, one may carry much more than it's charged with. Wiring with no `resistance` is taken to lose nothing, and a character with no `limit` is never hot.
+The proofs about `drop` are about its estimate, so real wiring can run hot though `drop` passes it. Where the power has more than one way to go, one of them may carry much more than it's charged with, which is what `UNSURE` warns of. The voltages there are estimates too, and get no warning of their own. Wiring with no `resistance` is taken to lose nothing, and a character with no `limit` is never hot.
 
 It's also proved that following the chains, numbering and placing the lamps, and picking their colors can't crash, short of running out of memory. That the rest of each command doesn't crash is only tested, so the other proofs cover the runs that don't.
 
 These are also only tested:
 - Reading the files: that well-formed ones are accepted, that no lamp or other drawn character is skipped, and that each character gets the right meaning, place, rating and settings. Every pair of neighboring characters is tried against the table above.
-- That the commands' answers are the same with comments as without, and that `/` can't be declared in a sketch.
+- That the commands' answers are the same with comments as without, that every comment in a file gets that check for carriage returns, and that `/` can't be declared in a sketch.
 - That `drop`'s table shows each feed's lowest lamp and its voltage, that every feed with a hot piece gets a HOT line for its worst one, and the order of those rows.
 - The text that each command prints, and the wording and place of each mistake.
 - That a command exits with 0 when all is well, and which code it gives when it isn't.
 
-The tests lay random walls, with one or two controllers, crossings, comments and lamps that touch, and compare what all five commands print with a model. They also run a wall of a million lamps, on which `drop` takes about two seconds, and each other command about one or less.
+The tests lay random walls, with one or two controllers, crossings, loops of power wiring, comments and lamps that touch, and compare what all five commands print with a model. They also run a wall of a million lamps, on which `drop` takes about two seconds, and each other command about one or less.

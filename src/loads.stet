@@ -41,7 +41,7 @@ spec fn feed_pieces(pieces: [Piece]) -> [Int] {
   if last.part is :feed(_) { earlier + [pieces.size - 1] } else { earlier }
 }
 
-spec fn draw_of(piece: Piece) -> Int {
+pub spec fn draw_of(piece: Piece) -> Int {
   if piece.part is :lamp(kind) { kind.rating } else { 0 }
 }
 

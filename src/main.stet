@@ -99,7 +99,16 @@ fn run(command: Command) {
       and sums == estimated
   }
 
-  claim before reports.drop(_, judged, _) { last Drops.of returned found and judged == found }
+  claim before unsure.find(drawn, _, _) {
+    last Loads.of(loaded, _) returned _ and identical(drawn, loaded)
+  }
+
+  claim before reports.drop(_, judged, warnings) {
+    last Drops.of returned found
+      and judged == found
+      and last unsure.find returned listed
+      and warnings == listed
+  }
 
   // No command succeeds without taking its steps, and then printing what they gave.
   claim if succeeds {

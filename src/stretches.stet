@@ -6,7 +6,7 @@ import ./sketch { Piece }
 import ./wiring { Links }
 
 // Unlike an Int, this has no upper limit.
-spec data Steps { count: Int }
+pub spec data Steps { count: Int }
 
 pub spec fn are_connected(power: [List<Size>], one: Int, other: Int) -> Bool {
   any steps: Steps { wiring.is_wired(power, one, other, steps.count) }

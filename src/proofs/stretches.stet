@@ -37,7 +37,7 @@ proof fn ways_add_up(power: [List<Size>], from: Int, middle: Int, first: Int, se
   if second > 0 { ways_add_up(power, from, middle, first, second - 1) }
 }
 
-proof fn connect(power: [List<Size>], from: Int, to: Int, steps: Steps) {
+pub proof fn connect(power: [List<Size>], from: Int, to: Int, steps: Steps) {
   require wiring.is_wired(power, from, to, steps.count)
 
   claim are_connected(power, from, to)
