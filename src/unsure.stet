@@ -150,11 +150,7 @@ fn by_label(labels: [Size]) -> List<List<Size>> {
   claim every label in 0..result.size { result[label] == with_label(labels, label, labels.size) }
 
   var members = List.filled(labels.size, List<Size>())
-  for piece, label in labels {
-    invariant every each in 0..members.size { members[each] == with_label(labels, each, piece) }
-
-    members[label].push(piece)
-  }
+  for piece, label in labels { members[label].push(piece) }
 
   members
 }

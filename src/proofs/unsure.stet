@@ -1,11 +1,13 @@
-// Why a stretch with one feed has a loop just when one of its pieces has two ways in.
+// Why a stretch with one feed has a loop just when one of its pieces has two ways in, and why the
+// pieces with a feed's label are its stretch.
 part of unsure
 
 spec fn depth(found: [Reach?], piece: Int) -> Int {
   if 0 <= piece < found.size and found[piece] is some(reach) { reach.steps } else { 0 }
 }
 
-// The feed's stretch is closed, and each piece of it but the feed has a neighbor that's nearer.
+// Each piece of the feed's stretch has a distance from it, and all but the feed have a neighbor
+// that's nearer. Its neighbors are other pieces of the stretch, and are listed once.
 spec fn is_layered(power: [List<Size>], found: [Reach?], feed: Size) -> Bool {
   found.size == power.size and wiring.are_mutual(power) and every piece in 0..power.size {
     if are_connected(power, feed, piece) {
@@ -28,6 +30,7 @@ spec fn leads_in(found: [Reach?], piece: Size, neighbor: Size) -> Bool {
     and depth(found, neighbor) <= depth(found, piece)
 }
 
+// Two different neighbors are no farther from the feed than this piece.
 spec fn is_meeting(power: [List<Size>], found: [Reach?], piece: Size) -> Bool {
   piece < power.size and any one in power[piece] {
     any other in power[piece] {
@@ -77,7 +80,6 @@ proof fn loop_has_meeting(power: [List<Size>], found: [Reach?], feed: Size, path
   prove power[before].has(path[at])
   prove power[path[at]].has(before) and power[path[at]].has(after) and before != after
   prove leads_in(found, path[at], before) and leads_in(found, path[at], after)
-  prove is_meeting(power, found, path[at])
 }
 
 // The path's ends are its nearest pieces, so stepping inward from the farther end either closes the
@@ -95,12 +97,8 @@ proof fn close_loop(power: [List<Size>], found: [Reach?], feed: Size, path: [Siz
 
   (first, last) = (path[0], path[path.size - 1])
   end = if depth(found, first) <= depth(found, last) { last } else { first }
-  prove end != feed
-  if power[last].has(first) {
-    ring = Ring { pieces: path }
-    prove is_loop(power, ring.pieces) and are_connected(power, feed, ring.pieces[0])
-  } else if power[end].first_where(piece => depth(found, piece) < depth(found, end)) is some(next) {
-    prove power[next].has(end) and not path.has(next)
+  inward = power[end].first_where(piece => depth(found, piece) < depth(found, end))
+  if not is_loop(power, path) and inward is some(next) {
     if end == last {
       close_loop(power, found, feed, path + [next])
     } else {
@@ -153,6 +151,7 @@ proof fn loops_are_meetings(power: [List<Size>], found: [Reach?], feed: Size) {
   }
 }
 
+// These are the drawing's power links, and each piece's nearest feed along them.
 pub spec fn are_traced(pieces: [Piece], power: [List<Size>], found: [Reach?]) -> Bool {
   found.size == pieces.size
     and wiring.are_links(pieces, :power, power)
@@ -160,6 +159,7 @@ pub spec fn are_traced(pieces: [Piece], power: [List<Size>], found: [Reach?]) ->
     and nearest.are_best(pieces, power, found)
 }
 
+// By induction on the length of the way.
 proof fn wired_is_found(
   pieces: [Piece],
   power: [List<Size>],
@@ -183,7 +183,6 @@ proof fn wired_is_found(
       }
     } by {
       if found[back] is some(reach) {
-        prove wiring.is_wired(power, reach.feed, back, reach.steps)
         prove wiring.is_wired(power, reach.feed, piece, reach.steps + 1)
       }
     }
@@ -212,10 +211,6 @@ proof fn lone_feed_is_layered(
 
   prove every piece in 0..power.size {
     if are_connected(power, feed, piece) { found[piece] is some(reach) and reach.feed == feed }
-  } by {
-    if found[piece] is some(reach) {
-      stretches.connect(power, reach.feed, piece, stretches.Steps { count: reach.steps })
-    }
   }
 
   prove every piece in 0..power.size {
@@ -225,8 +220,6 @@ proof fn lone_feed_is_layered(
         and power[piece].count_of(neighbor) == 1
     }
   } by {
-    prove power[piece].count_of(neighbor) > 0
-    prove wiring.is_wired(power, piece, piece, 0)
     stretches.connect(power, piece, neighbor, stretches.Steps { count: 1 })
   }
 
