@@ -77,3 +77,6 @@ The five above are still open. These too are as documented, but could hurt a use
    `load` exits with 0, and the only sign is that B has no lamps. With B's wire one column to the left, where an installer would connect it, `load` reports JOINED and exits with 3. Should a feed that's wired to no lamp be a fault?
 8. **DIM TO is offered when the supply would burn the lamps out.** `lamp o 1A; supply A 10A; controller C; volts A 24V; volts o 4.5V 5.5V; resistance o 1mohm; limit o 3A; drawing:; CAoooo` reports HIGH and exits with 3, but ends with `DIM TO: 75%`, which still puts 24 V on 5 V lamps. As in 2, the last line reads like a cure. Should it say which faults dimming leaves?
 9. **HOT can leave out the wire that's most at risk.** `lamp o 1A; supply A 30A; controller C; volts A 5V; volts o 4.5V 5.5V; resistance o 1mohm; limit A 7A; limit - 0.5A; drawing:; CAoooooooo-oo` names only the feed's lead, at 10 A against 7 A. The `-` carries four times its limit, and is the reason for `DIM TO: 25%`. Someone who replaces the lead and doesn't run `drop` again is left with it. Should HOT say that there are others?
+
+## Since these reviews
+The owner has settled 1, 2, 4, 5 and 6, and README.md gives the rules that mend them. For 8, README.md now says which faults dimming leaves, but `drop`'s output doesn't. 3, 7 and 9 are still open.
