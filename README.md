@@ -62,6 +62,13 @@ C,1,0,255,0
 | 3 | `load` printed its report, and a lamp is unpowered, a supply is overloaded or supplies are joined. Or `drop` printed its report, and found one of those, or something low, high or hot. |
 | 141 | The output's reader stopped early, as `head` does. There's no message, and `load` and `drop` give no verdict. |
 
+## Before you rely on an answer
+The checks have four limits that matter on a real wall.
+- **Wiring with no `resistance` loses nothing, and a character with no `limit` is never hot.** `drop` doesn't say what it left unchecked. Each character needs its own settings, so `#` and `+` take none from `-` or `|`, and `>` takes none from `<`.
+- **A feed that misses its strip is no fault in itself.** It shows as `none` in the `numbers` column, so look for that. If you connect it on the wall, it may join supplies that the sketch kept apart.
+- **Dimming doesn't cure `HIGH`.** A report may end with `DIM TO` while a supply's voltage is still too much for its lamps.
+- **`HOT` names one character for each feed.** Others may be over their limits too, so run `drop` again after you mend it.
+
 ## Sketches
 These lines stand above `drawing:`, and each gives a meaning to one character of your choice.
 
@@ -223,7 +230,7 @@ The rules below are proved. Apart from the one on comments, they cover what happ
 - **Colors.** A picture is painted just when it has the grid's size and a color for every lamp. Each lamp gets the color at its position, in its own channel order.
 - **Results.** No result is printed for a sketch or a picture that's refused. A command exits with 0 only if it took all of its steps and passed their result on to be printed.
 
-The proofs about `drop` are about its estimate, so real wiring can run hot though `drop` passes it. Where the power has more than one way to go, one of them may carry much more than it's charged with, which is what `UNSURE` warns of. The voltages there are estimates too, and get no warning of their own. Wiring with no `resistance` is taken to lose nothing, and a character with no `limit` is never hot.
+The proofs about `drop` are about its estimate, so real wiring can run hot though `drop` passes it. Where the power has more than one way to go, one of them may carry much more than it's charged with, which is what `UNSURE` warns of. The voltages there are estimates too, and get no warning of their own.
 
 It's also proved that following the chains, numbering and placing the lamps, and picking their colors can't crash, short of running out of memory. That the rest of each command doesn't crash is only tested, so the other proofs cover the runs that don't.
 
