@@ -924,3 +924,173 @@ test "paint refuses a comment that would swallow a color" with scenarios {
       == CommandResult { exit_code: 1, stderr: "lightstrip: flag:1:1: {swallowed}\n" }
   })
 }
+
+test "a current may have a sign, an exponent or more zeros" with scenarios {
+  wall = """
+    lamp o +60mA
+    lamp x 0.0125000A
+    supply A 1e0A
+    supply B 2A
+    controller C
+    drawing:
+    CAoox
+    """
+  report = """
+    feed  at         load  lamps  numbers
+    A     7:2  0.132500 A      3  C:0-2
+
+    supply        load   rating  status
+    A       0.132500 A  1.000 A  0.867500 A to spare
+    B          0.000 A  2.000 A  2.000 A to spare
+    """
+  with_wall([], () => {
+    write_file("wall", wall)
+    expect run_command("load wall") == printed(report)
+  })
+}
+
+test "a bad setting is named before a mistake in the drawing" with scenarios {
+  wall = "lamp o 1A\nvolts A +5V\nsupply A 1A\ncontroller C\ndrawing:\nCAo0o\n"
+  message = "'+5V' isn't a number from 0 to 10000 with at most three decimals, followed by V"
+  with_wall([], () => {
+    write_file("wall", wall)
+    expect run_command("map wall")
+      == CommandResult { exit_code: 1, stderr: "lightstrip: wall:2:1: {message}\n" }
+  })
+}
+
+test "an unknown first word is named before a bad setting above it" with scenarios {
+  wall = "volts A +5V\nlamp o 1A\nsupply A 1A\nbulb x 1A\ncontroller C\ndrawing:\nCAo0o\n"
+  message = "expected 'lamp', 'supply', 'controller', 'volts', 'resistance', 'limit' or 'drawing:'"
+  with_wall([], () => {
+    write_file("wall", wall)
+    expect run_command("map wall")
+      == CommandResult { exit_code: 1, stderr: "lightstrip: wall:4:1: {message}\n" }
+  })
+}
+
+test "numbers lists chains as they're drawn, and pads to the widest label" with scenarios {
+  wall = """
+    lamp o 60mA
+    controller C
+    controller D from 99
+    controller E
+    drawing:
+      oo-o<D
+
+    C>ooo  E-
+    """
+  report = """
+    controller  lamps  numbers
+    D               3  99-101
+    C               3  0-2
+    E               0  none
+
+    The grid is 4 wide and 2 high.
+     D:101 D:100        D:99
+       C:0   C:1   C:2
+    """
+  with_wall([], () => {
+    write_file("wall", wall)
+    expect run_command("numbers wall") == printed(report)
+  })
+}
+
+test "paint takes a row that begins with slashes, and each lamp's channel order" with scenarios {
+  wall = "lamp o 60mA\nlamp x 20mA bgr\ncontroller C\ndrawing:\nC>ox+\n    |\n  x-o\n"
+  flag = "color / #010203\ncolor r 100000\npicture:\n//w\n\nr g\n"
+  rows = """
+    controller,number,first,second,third
+    C,0,1,2,3
+    C,1,3,2,1
+    C,2,0,255,0
+    C,3,0,0,16
+    """
+  with_wall([], () => {
+    write_file("wall", wall)
+    write_file("flag", flag)
+    expect run_command("paint wall flag") == printed(rows)
+  })
+}
+
+test "paint refuses a comment that would swallow the picture's heading" with scenarios {
+  with_wall(["Co"], () => {
+    write_file("flag", "color o ff8800\n// dusk\rpicture:\no\n")
+    expect run_command("paint wall flag")
+      == CommandResult { exit_code: 1, stderr: "lightstrip: flag:2:1: {swallowed}\n" }
+  })
+}
+
+test "each stretch is judged by itself, whether it's joined, looped or unfed" with scenarios {
+  wall = """
+    lamp o 1A
+    supply A 10A
+    supply B 10A
+    controller C
+    volts AB 5V
+    volts o 4.5V 5.5V
+    resistance o 1mohm
+    limit o 2A
+    limit = 1A
+    drawing:
+    CAoooB~Aoo~o-o
+             : : :
+           +=+ +=+
+           : :
+           +=+
+    """
+  report = """
+    feed  at       load  lamps  numbers
+    A     11:2  2.000 A      2  C:0-1
+    B     11:6  1.000 A      1  C:2
+    A     11:8  2.000 A      2  C:3-4
+
+    supply     load    rating  status
+    A       4.000 A  10.000 A  6.000 A to spare
+    B       1.000 A  10.000 A  9.000 A to spare
+
+    UNPOWERED: 2 lamps, needing 2.000 A
+      C:5-6 at 11:12
+
+    JOINED: A at 11:2, B at 11:6
+
+    feed  at     lowest  lamp
+    A     11:2  4.997 V  C:1
+    B     11:6  4.999 V  C:2
+    A     11:8  4.997 V  C:4
+
+    UNSURE: the wiring fed at 11:2 may share 3.000 A unevenly, lowest limit 2.000 A
+    UNSURE: the wiring fed at 11:8 may share 2.000 A unevenly, lowest limit 1.000 A
+    """
+  causes = "a lamp is unpowered or a supply is overloaded, and supplies are joined"
+  expect_drop(wall, faulty(report, causes))
+}
+
+test "HOT names one character for a feed, and DIM TO allows for the others" with scenarios {
+  wall = """
+    lamp o 1A
+    supply A 30A
+    controller C
+    volts A 5V
+    volts o 4.5V 5.5V
+    resistance o 1mohm
+    limit A 7A
+    limit - 0.5A
+    drawing:
+    CAoooooooo-oo
+    """
+  report = """
+    feed  at        load  lamps  numbers
+    A     10:2  10.000 A     10  C:0-9
+
+    supply      load    rating  status
+    A       10.000 A  30.000 A  20.000 A to spare
+
+    feed  at     lowest  lamp
+    A     10:2  4.945 V  C:9
+
+    HOT: 10:2 carries 10.000 A, limit 7.000 A
+    DIM TO: 25%
+    """
+  expect_drop(wall, faulty(report, "the wiring runs hot"))
+}
