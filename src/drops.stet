@@ -5,6 +5,7 @@ import ./estimate { Estimate, Reading }
 import ./layout { Lamp }
 import ./loads { FeedLoad, Loads, SupplyLoad }
 import ./nearest { Reach }
+import ./power_circuit { PowerCircuit }
 import ./sketch { Sketch }
 import ./source { Place }
 
@@ -61,7 +62,13 @@ spec fn is_hot_spot(drawn: Sketch, currents: [i128], spot: HotSpot) -> Bool {
     and drawn.settings(spot.piece).limit == spot.limit
 }
 
-pub fn Drops.of(drawn: Sketch, lamps: [Lamp], totals: Loads, found: Estimate) -> Drops {
+pub fn Drops.of(
+  drawn: Sketch,
+  lamps: [Lamp],
+  circuit: PowerCircuit,
+  totals: Loads,
+  found: Estimate,
+) -> Drops {
   require lamps.all(lamp => lamp.piece < found.readings.size)
 
   claim result.low == lamps.filter(lamp => {
@@ -93,7 +100,7 @@ pub fn Drops.of(drawn: Sketch, lamps: [Lamp], totals: Loads, found: Estimate) ->
     }
   }
 
-  spots = hot_spots(drawn, totals.nearest, found.microamps)
+  spots = hot_spots(drawn, circuit.nearest, found.microamps)
   Drops {
     lowest: totals.feeds.filter_map(feed => lowest_of(found.readings, feed)),
     low: lamps.filter(lamp => found.readings[lamp.piece] is some(reading) and reading.is_low()),

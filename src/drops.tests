@@ -4,9 +4,9 @@ import ./ways { Ways }
 fn drops_of(text: Str) -> Drops {
   drawn = sketch.parse(text)
   lamps = layout.Layout.of(drawn).lamps()
-  totals = Loads.of(drawn, lamps)
-  paths = Ways.of(drawn.pieces, totals.nearest)
-  Drops.of(drawn, lamps, totals, Estimate.of(drawn, lamps, paths))
+  circuit = PowerCircuit.of(drawn)
+  totals = Loads.of(drawn, lamps, circuit)
+  Drops.of(drawn, lamps, circuit, totals, Estimate.of(drawn, lamps, Ways.of(circuit)))
 }
 
 // A gives 5 V, and the lamps work on 4.4 V to 5 V and add no resistance.

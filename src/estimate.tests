@@ -1,10 +1,9 @@
 import ./helpers { sketch_with }
-import ./nearest
-import ./wiring
+import ./power_circuit { PowerCircuit }
 
 fn readings(settings: [Str], rows: [Str]) -> List<Reading> {
   drawn = sketch.parse(sketch_with(settings, rows))
-  paths = Ways.of(drawn.pieces, nearest.feeds(drawn.pieces, wiring.links(drawn.pieces, :power)))
+  paths = Ways.of(PowerCircuit.of(drawn))
   Estimate.of(drawn, layout.Layout.of(drawn).lamps(), paths).readings.filter_map(reading => reading)
 }
 

@@ -1,10 +1,10 @@
 // Finds the supplies whose outputs are wired together.
 part proofs/joined_supplies
 
+import ./power_circuit { PowerCircuit }
 import ./sketch { Piece }
 import ./source { Place }
 import ./stretches { are_connected }
-import ./wiring { Links }
 
 pub data Feed { piece: Size, place: Place, supply: Char }
 
@@ -70,15 +70,14 @@ spec fn are_in_order(groups: [Group]) -> Bool {
   }
 }
 
-pub fn find(pieces: [Piece], power: Links) -> List<Group> {
-  proved require wiring.are_links(pieces, :power, power)
+pub fn find(pieces: [Piece], circuit: PowerCircuit) -> List<Group> {
+  proved require circuit.pieces == pieces
 
-  claim are_groups(pieces, power, result)
+  claim are_groups(pieces, circuit.links, result)
 
-  labels = stretches.label(pieces, power)
-  feeds = first_feeds(pieces, labels)
-  groups = by_stretch(feeds, labels)
-  proof stretches_are_groups(pieces, power, labels, feeds, groups)
+  feeds = first_feeds(pieces, circuit.labels)
+  groups = by_stretch(feeds, circuit.labels)
+  proof stretches_are_groups(pieces, circuit.links, circuit.labels, feeds, groups)
   groups.filter(group => group.size >= 2)
 }
 

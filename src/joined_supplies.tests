@@ -1,8 +1,8 @@
 import ./helpers { sketch_of }
 
 fn joined(rows: [Str]) -> Text {
-  pieces = sketch.parse(sketch_of(rows)).pieces
-  groups = find(pieces, wiring.links(pieces, :power))
+  drawn = sketch.parse(sketch_of(rows))
+  groups = find(drawn.pieces, PowerCircuit.of(drawn))
   groups.map(group => group.map(feed => "{feed.supply}@{feed.place}").join(" ")).join("; ")
 }
 

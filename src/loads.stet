@@ -5,16 +5,15 @@ import ./joined_supplies
 import ./layout { Lamp }
 import ./legend { Supply }
 import ./nearest { Reach }
+import ./power_circuit { PowerCircuit }
 import ./sketch { Piece, Sketch }
 import ./source { Place }
-import ./wiring
 
 // Totals have 128 bits, so that no list of ratings can overflow one.
 pub data FeedLoad { piece: Size, place: Place, supply: Char, lamps: List<Lamp>, microamps: i128 }
 pub data SupplyLoad { supply: Supply, microamps: i128 }
 
 pub data Loads {
-  nearest: List<Reach?>,  // for each piece
   feeds: List<FeedLoad>,
   supplies: List<SupplyLoad>,
   unpowered: List<Lamp>,
@@ -45,16 +44,13 @@ pub spec fn draw_of(piece: Piece) -> Int {
   if piece.part is :lamp(kind) { kind.rating } else { 0 }
 }
 
-pub fn Loads.of(drawn: Sketch, lamps: [Lamp]) -> Loads {
+pub fn Loads.of(drawn: Sketch, lamps: [Lamp], circuit: PowerCircuit) -> Loads {
   require lamps.all(lamp => lamp.piece < drawn.pieces.size)
-  proved require layout.are_all_lamps(drawn.pieces, lamps)
+  proved require layout.are_all_lamps(drawn.pieces, lamps), circuit.pieces == drawn.pieces
 
-  claim result.nearest.size == drawn.pieces.size
-  claim nearest.are_real(drawn.pieces, wiring.links(drawn.pieces, :power), result.nearest)
-  claim nearest.are_best(drawn.pieces, wiring.links(drawn.pieces, :power), result.nearest)
-  claim result.unpowered == lamps.filter(lamp => result.nearest[lamp.piece] is none)
+  claim result.unpowered == lamps.filter(lamp => circuit.nearest[lamp.piece] is none)
   claim result.feeds.map(feed => Int(feed.piece)) == feed_pieces(drawn.pieces)
-  claim every feed in result.feeds { is_totaled(drawn.pieces, result.nearest, lamps, feed) }
+  claim every feed in result.feeds { is_totaled(drawn.pieces, circuit.nearest, lamps, feed) }
   claim result.supplies.map(load => load.supply) == drawn.supplies
   claim every load in result.supplies {
     load.microamps
@@ -65,14 +61,12 @@ pub fn Loads.of(drawn: Sketch, lamps: [Lamp]) -> Loads {
     result.supplies.count(load => load.supply.name == feed.supply) == 1
   }
 
-  claim joined_supplies.are_groups(drawn.pieces, wiring.links(drawn.pieces, :power), result.joined)
+  claim joined_supplies.are_groups(drawn.pieces, circuit.links, result.joined)
 
   // Two supplies that are wired together never pass the check.
   claim every one in 0..drawn.pieces.size {
     every other in 0..drawn.pieces.size {
-      if joined_supplies.clash(drawn.pieces, wiring.links(drawn.pieces, :power), one, other) {
-        not result.is_sound()
-      }
+      if joined_supplies.clash(drawn.pieces, circuit.links, one, other) { not result.is_sound() }
     }
   }
 
@@ -80,16 +74,14 @@ pub fn Loads.of(drawn: Sketch, lamps: [Lamp]) -> Loads {
   claim result.supplies.sum(load => load.microamps) + result.unpowered.sum(lamp => lamp.kind.rating)
     == drawn.pieces.sum(piece => draw_of(piece))
 
-  power = wiring.links(drawn.pieces, :power)
-  joined = joined_supplies.find(drawn.pieces, power)
-  found = nearest.feeds(drawn.pieces, power)
-  feeds = total_feeds(drawn.pieces, found, lamps)
+  joined = joined_supplies.find(drawn.pieces, circuit)
+  feeds = total_feeds(drawn.pieces, circuit.nearest, lamps)
   supplies = drawn.supplies.map(supply => total_supply(supply, feeds))
-  unpowered = lamps.filter(lamp => found[lamp.piece] is none)
+  unpowered = lamps.filter(lamp => circuit.nearest[lamp.piece] is none)
   proof lamps_add_up(drawn.pieces, lamps)
-  proof feeds_add_up(drawn.pieces, found, lamps, feeds)
+  proof feeds_add_up(drawn.pieces, circuit.nearest, lamps, feeds)
   proof supplies_add_up(drawn, feeds, supplies)
-  Loads { nearest: found, feeds, supplies, unpowered, joined }
+  Loads { feeds, supplies, unpowered, joined }
 }
 
 fn total_feeds(pieces: [Piece], found: [Reach?], lamps: [Lamp]) -> List<FeedLoad> {

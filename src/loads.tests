@@ -2,7 +2,7 @@ import ./helpers { sketch_of }
 
 fn loads_of(text: Str) -> Loads {
   drawn = sketch.parse(text)
-  Loads.of(drawn, layout.Layout.of(drawn).lamps())
+  Loads.of(drawn, layout.Layout.of(drawn).lamps(), PowerCircuit.of(drawn))
 }
 
 test "each kind of lamp is charged at its own rating" {

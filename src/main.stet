@@ -9,12 +9,12 @@ import ./layout { Layout }
 import ./loads { Loads }
 import ./paint
 import ./picture
+import ./power_circuit { PowerCircuit }
 import ./reports
 import ./sketch { Sketch }
 import ./source { Mistake }
 import ./unsure
 import ./ways { Ways }
-import ./wiring
 
 // Follows the light strips in a wiring sketch.
 data Options { command: Command }
@@ -78,20 +78,21 @@ fn run(command: Command) {
     last paint.values(_, _, listed) returned painted and lamps == listed and values == painted
   }
 
-  claim before Ways.of(pieces, reaches) {
-    last Loads.of(drawn, _) returned totals and pieces == drawn.pieces and reaches == totals.nearest
+  claim before Ways.of(circuit) {
+    last Loads.of(_, _, traced) returned _ and identical(circuit, traced)
   }
 
   claim before Estimate.of(drawn, lamps, paths) {
-    last Loads.of(loaded, listed) returned _
+    last Loads.of(loaded, listed, _) returned _
       and identical(drawn, loaded)
       and lamps == listed
       and last Ways.of returned found
       and identical(paths, found)
   }
 
-  claim before Drops.of(drawn, lamps, totals, sums) {
-    last Loads.of(loaded, listed) returned found
+  claim before Drops.of(drawn, lamps, circuit, totals, sums) {
+    last Loads.of(loaded, listed, traced) returned found
+      and identical(circuit, traced)
       and identical(drawn, loaded)
       and lamps == listed
       and totals == found
@@ -99,8 +100,8 @@ fn run(command: Command) {
       and sums == estimated
   }
 
-  claim before unsure.find(drawn, _, _) {
-    last Loads.of(loaded, _) returned _ and identical(drawn, loaded)
+  claim before unsure.find(drawn, _) {
+    last Loads.of(loaded, _, _) returned _ and identical(drawn, loaded)
   }
 
   claim before reports.drop(_, judged, warnings) {
@@ -123,12 +124,12 @@ fn run(command: Command) {
 
   // Unpowered lamps, and supplies that are overloaded or joined, never end in success.
   claim if succeeds {
-    every Loads.of(_, _) returned totals { totals.is_sound() }
+    every Loads.of(_, _, _) returned totals { totals.is_sound() }
   }
 
   // Nor does anything that's low, high or hot.
   claim if succeeds {
-    every Drops.of(_, _, _, _) returned found { found.is_sound() }
+    every Drops.of(_, _, _, _, _) returned found { found.is_sound() }
   }
 
   match command {
@@ -138,7 +139,7 @@ fn run(command: Command) {
     }
     :load(file) => {
       (drawn, plan) = read_sketch(file)
-      totals = Loads.of(drawn, plan.lamps())
+      totals = Loads.of(drawn, plan.lamps(), PowerCircuit.of(drawn))
       print(reports.load(totals))
       if not totals.is_sound() {
         message = "{file.text()}: {reports.power_fault(totals)}"
@@ -148,11 +149,12 @@ fn run(command: Command) {
     :drop(file) => {
       (drawn, plan) = read_sketch(file)
       lamps = plan.lamps()
-      totals = Loads.of(drawn, lamps)
-      paths = Ways.of(drawn.pieces, totals.nearest)
+      circuit = PowerCircuit.of(drawn)
+      totals = Loads.of(drawn, lamps, circuit)
+      paths = Ways.of(circuit)
       sums = Estimate.of(drawn, lamps, paths) catch mistake { fail refusal(file, mistake) }
-      found = Drops.of(drawn, lamps, totals, sums)
-      warnings = unsure.find(drawn, wiring.links(drawn.pieces, :power), totals.nearest)
+      found = Drops.of(drawn, lamps, circuit, totals, sums)
+      warnings = unsure.find(drawn, circuit)
       print(reports.drop(totals, found, warnings))
       if not (totals.is_sound() and found.is_sound()) {
         message = "{file.text()}: {reports.drop_fault(totals, found)}"

@@ -8,6 +8,7 @@ import ./loads { Loads }
 import ./main
 import ./paint
 import ./picture
+import ./power_circuit { PowerCircuit }
 import ./reports
 import ./sketch
 
@@ -210,7 +211,7 @@ fn check_feeds(wall: Wall) {
   }
 
   drawn = sketch.parse(wall.drawn())
-  totals = Loads.of(drawn, Layout.of(drawn).lamps())
+  totals = Loads.of(drawn, Layout.of(drawn).lamps(), PowerCircuit.of(drawn))
   expect totals.unpowered.map(lamp => (lamp.controller, lamp.number)) == (names.get(none) else [])
   expect totals.feeds.size == wall.feeds.size
   for index, feed in wall.feeds.sorted() {
@@ -443,7 +444,7 @@ test "a damaged sketch is refused, or has all its lamps" (job: Job, slips: List<
   text = symbols.map(symbol => "{symbol}").join("")
   drawn = sketch.parse(text) catch _ { return }
   plan = Layout.of(drawn) catch _ { return }
-  totals = Loads.of(drawn, plan.lamps())
+  totals = Loads.of(drawn, plan.lamps(), PowerCircuit.of(drawn))
   image = picture.parse("{"r".repeat(plan.grid.width())}\n".repeat(plan.grid.height()))
   lamp_count = drawn.pieces.count(piece => piece.part is :lamp(_))
   expect totals.feeds.sum(feed => feed.lamps.size) + totals.unpowered.size == lamp_count

@@ -5,6 +5,7 @@ part proofs/unsure
 import ./current { Rating }
 import ./loads
 import ./nearest { Reach }
+import ./power_circuit { PowerCircuit, are_traced }
 import ./sketch { Piece, Sketch }
 import ./source { Place }
 import ./stretches { are_connected }
@@ -89,16 +90,16 @@ spec fn is_right(drawn: Sketch, power: [List<Size>], warning: Warning) -> Bool {
     }
 }
 
-pub fn find(drawn: Sketch, power: Links, found: [Reach?]) -> List<Warning> {
-  proved require are_traced(drawn.pieces, power, found)
+pub fn find(drawn: Sketch, circuit: PowerCircuit) -> List<Warning> {
+  proved require circuit.pieces == drawn.pieces
 
   claim every warning in result {
-    is_first_feed(drawn, power, warning.feed) and is_right(drawn, power, warning)
+    is_first_feed(drawn, circuit.links, warning.feed) and is_right(drawn, circuit.links, warning)
   }
 
   // No stretch that's unsure is passed over in silence.
   claim every feed in 0..drawn.pieces.size {
-    if is_first_feed(drawn, power, feed) and is_unsure(drawn, power, feed) {
+    if is_first_feed(drawn, circuit.links, feed) and is_unsure(drawn, circuit.links, feed) {
       any warning in result { warning.feed == feed }
     }
   }
@@ -108,8 +109,9 @@ pub fn find(drawn: Sketch, power: Links, found: [Reach?]) -> List<Warning> {
     every earlier in 0..later { result[earlier].feed < result[later].feed }
   }
 
-  proof wiring.links_are_mutual(drawn.pieces, power)
-  labels = stretches.label(drawn.pieces, power)
+  power = circuit.links
+  found = circuit.nearest
+  labels = circuit.labels
   members = by_label(labels)
   var warnings = List<Warning>(), seen = Set<Size>()
   for index, piece in drawn.pieces {

@@ -1,10 +1,8 @@
 import ./helpers { sketch_with }
-import ./wiring
 
 fn warnings_of(text: Str) -> List<Warning> {
   drawn = sketch.parse(text)
-  power = wiring.links(drawn.pieces, :power)
-  find(drawn, power, nearest.feeds(drawn.pieces, power))
+  find(drawn, PowerCircuit.of(drawn))
 }
 
 // Gives each warning's place, microamps and limit.

@@ -4,6 +4,7 @@ part proofs/ways
 import big
 import ./layout { Lamp }
 import ./nearest { Reach }
+import ./power_circuit { PowerCircuit, are_traced }
 import ./sketch { Piece }
 import ./wiring { Links }
 
@@ -61,16 +62,12 @@ pub spec fn Ways.follow(self, power: [List<Size>]) -> Bool {
   }
 }
 
-pub fn Ways.of(pieces: [Piece], found: [Reach?]) -> Ways {
-  proved require sketch.are_apart(pieces), found.size == pieces.size
-  proved require nearest.are_real(pieces, wiring.links(pieces, :power), found)
-  proved require nearest.are_best(pieces, wiring.links(pieces, :power), found)
+pub fn Ways.of(circuit: PowerCircuit) -> Ways {
+  claim result.nearest == circuit.nearest
+  claim result.follow(circuit.links)
 
-  claim result.nearest == found
-  claim result.follow(wiring.links(pieces, :power))
-
-  power = wiring.links(pieces, :power)
-  proof wiring.links_are_mutual(pieces, power)
+  power = circuit.links
+  found = circuit.nearest
   previous = List.filled_by(found.size, piece => step_back(power, found, piece))
   var inward = List.filled_by(found.size, piece => Size(piece))
   spec unsorted = inward
@@ -80,7 +77,7 @@ pub fn Ways.of(pieces: [Piece], found: [Reach?]) -> Ways {
   prove every piece in 0..found.size {
     if found[piece] is some(reach) { is_way(power, reach, piece, paths.way(piece)) }
   } by {
-    steps_make_way(pieces, power, paths, piece)
+    steps_make_way(circuit.pieces, power, paths, piece)
   }
 
   paths

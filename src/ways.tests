@@ -1,13 +1,11 @@
 import ./helpers { sketch_of }
 
-fn ways_of(pieces: [Piece]) -> Ways {
-  Ways.of(pieces, nearest.feeds(pieces, wiring.links(pieces, :power)))
-}
+fn ways_of(drawn: sketch.Sketch) -> Ways { Ways.of(PowerCircuit.of(drawn)) }
 
 // Redraws a sketch with a digit for each piece, which is how many lamps it carries.
 fn carried(rows: [Str]) -> List<Text> {
   drawn = sketch.parse(sketch_of(rows))
-  microamps = ways_of(drawn.pieces).currents(layout.Layout.of(drawn).lamps())
+  microamps = ways_of(drawn).currents(layout.Layout.of(drawn).lamps())
   var redrawn = List.filled(rows.size, Text(""))
   for index, piece in drawn.pieces {
     edit row = redrawn[piece.place.line - 11]
@@ -46,7 +44,7 @@ test "each cable of a crossing has its own current" {
 }
 
 test "totals add up along each way" {
-  pieces = sketch.parse(sketch_of(["ooAo"])).pieces
-  totals = ways_of(pieces).totals([1, 20, 300, 4000].map(amount => big.Integer.from_int(amount)))
+  drawn = sketch.parse(sketch_of(["ooAo"]))
+  totals = ways_of(drawn).totals([1, 20, 300, 4000].map(amount => big.Integer.from_int(amount)))
   expect totals.map(total => "{total}") == ["321", "320", "300", "4300"]
 }

@@ -151,14 +151,6 @@ proof fn loops_are_meetings(power: [List<Size>], found: [Reach?], feed: Size) {
   }
 }
 
-// These are the drawing's power links, and each piece's nearest feed along them.
-pub spec fn are_traced(pieces: [Piece], power: [List<Size>], found: [Reach?]) -> Bool {
-  found.size == pieces.size
-    and wiring.are_links(pieces, :power, power)
-    and nearest.are_real(pieces, power, found)
-    and nearest.are_best(pieces, power, found)
-}
-
 // By induction on the length of the way.
 proof fn wired_is_found(
   pieces: [Piece],

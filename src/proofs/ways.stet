@@ -51,13 +51,6 @@ proof fn sorted_is_inward(found: [Reach?], previous: [Size?], unsorted: [Size], 
   claim is_inward(previous, inward)
 }
 
-spec fn are_nearest(pieces: [Piece], power: [List<Size>], found: [Reach?]) -> Bool {
-  found.size == power.size
-    and wiring.are_mutual(power)
-    and nearest.are_real(pieces, power, found)
-    and nearest.are_best(pieces, power, found)
-}
-
 // If the neighbor had a better feed, so would the piece.
 proof fn keeps_feed(
   pieces: [Piece],
@@ -66,7 +59,7 @@ proof fn keeps_feed(
   piece: Size,
   reach: Reach,
 ) {
-  require are_nearest(pieces, power, found), piece < found.size, found[piece] == reach
+  require are_traced(pieces, power, found), piece < found.size, found[piece] == reach
 
   claim every neighbor in power[piece] {
     wiring.is_wired(power, reach.feed, neighbor, reach.steps - 1)
@@ -85,7 +78,7 @@ proof fn keeps_feed(
 }
 
 proof fn steps_make_way(pieces: [Piece], power: [List<Size>], paths: Ways, piece: Size) {
-  require are_nearest(pieces, power, paths.nearest), piece < paths.nearest.size
+  require are_traced(pieces, power, paths.nearest), piece < paths.nearest.size
   require every each in 0..paths.nearest.size {
     is_step_back(power, paths.nearest, each, paths.previous[each])
   }

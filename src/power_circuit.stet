@@ -1,0 +1,33 @@
+// A drawing's power wiring. It's traced once, and every check of the power works from the result.
+import ./nearest { Reach }
+import ./sketch { Piece, Sketch }
+import ./stretches
+import ./wiring { Links }
+
+pub type PowerCircuit {
+  pub readonly links: Links,
+  pub readonly nearest: List<Reach?>,  // for each piece
+  pub readonly labels: List<Size>,     // for each piece
+  pub readonly pieces: ProofOnly<List<Piece>>,
+}
+  claim are_traced(@pieces, @links, @nearest)
+  claim stretches.are_labels(@links, @labels)
+
+// These are the drawing's power links, and each piece's nearest feed along them.
+pub spec fn are_traced(pieces: [Piece], power: [List<Size>], reaches: [Reach?]) -> Bool {
+  reaches.size == pieces.size
+    and wiring.are_links(pieces, :power, power)
+    and wiring.are_mutual(power)
+    and nearest.are_real(pieces, power, reaches)
+    and nearest.are_best(pieces, power, reaches)
+}
+
+pub fn PowerCircuit.of(drawn: Sketch) -> PowerCircuit {
+  claim result.pieces == drawn.pieces
+
+  links = wiring.links(drawn.pieces, :power)
+  proof wiring.links_are_mutual(drawn.pieces, links)
+  labels = stretches.label(drawn.pieces, links)
+  reaches = nearest.feeds(drawn.pieces, links)
+  PowerCircuit { links, nearest: reaches, labels, pieces: proof_only(drawn.pieces) }
+}
