@@ -4,7 +4,8 @@ part proofs/joined_supplies
 import ./power_circuit { PowerCircuit }
 import ./sketch { Piece }
 import ./source { Place }
-import ./stretches { are_connected }
+import ./stretches { Stretch, are_connected }
+import ./wiring
 
 pub data Feed { piece: Size, place: Place, supply: Char }
 
@@ -40,7 +41,7 @@ spec fn supply_at(pieces: [Piece], piece: Int) -> Char? {
 spec fn is_group(pieces: [Piece], power: [List<Size>], group: [Feed]) -> Bool {
   group.size > 0 and are_as_drawn(pieces, group) and every piece in 0..pieces.size {
     (any feed in group { feed.piece == piece })
-      == (are_connected(power, group[0].piece, piece) and is_first_feed(pieces, power, piece))
+      == (are_connected(power, group[0].piece, piece) and is_first_of_supply(pieces, power, piece))
   }
 }
 
@@ -58,7 +59,7 @@ spec fn are_rising(feeds: [Feed]) -> Bool {
 }
 
 // The piece is a feed, and isn't connected to an earlier one of the same supply.
-spec fn is_first_feed(pieces: [Piece], power: [List<Size>], piece: Int) -> Bool {
+spec fn is_first_of_supply(pieces: [Piece], power: [List<Size>], piece: Int) -> Bool {
   supply_at(pieces, piece) is some(name) and every earlier in 0..piece {
     not (supply_at(pieces, earlier) == name and are_connected(power, earlier, piece))
   }
@@ -75,54 +76,47 @@ pub fn find(pieces: [Piece], circuit: PowerCircuit) -> List<Group> {
 
   claim are_groups(pieces, circuit.links, result)
 
-  feeds = first_feeds(pieces, circuit.labels)
-  groups = by_stretch(feeds, circuit.labels)
-  proof stretches_are_groups(pieces, circuit.links, circuit.labels, feeds, groups)
-  groups.filter(group => group.size >= 2)
-}
-
-// This is `group_by` written out, since the order of its groups takes an invariant to prove.
-fn by_stretch(feeds: [Feed], labels: [Size]) -> List<Group> {
-  proved require are_rising(feeds), every feed in feeds { feed.piece < labels.size }
-
-  claim are_grouped(labels, feeds, result)
-  claim are_in_order(result)
-
-  var groups = Map<Size, Group>()
-  for done, feed in feeds {
-    invariant every label, group in groups {
-      group.size > 0 and group == feeds[..done].filter(each => labels[each.piece] == label)
+  var groups = List<Group>()
+  for done, stretch in circuit.stretches {
+    invariant every group in groups { group.size >= 2 and is_group(pieces, circuit.links, group) }
+    invariant are_in_order(groups)
+    invariant every group in groups {
+      every later in done..circuit.stretches.size {
+        group[0].piece < circuit.stretches[later].first_feed
+      }
     }
 
-    invariant every earlier in feeds[..done] { groups.has(labels[earlier.piece]) }
-    invariant are_in_order(groups.values())
-
-    prove every _, group in groups { group[0].piece < feed.piece }
-    groups.get_or_insert(labels[feed.piece], []).push(feed)
-  }
-
-  groups.values()
-}
-
-// Lists each supply's first feed on each stretch.
-fn first_feeds(pieces: [Piece], labels: [Size]) -> List<Feed> {
-  require labels.size == pieces.size
-
-  claim are_first_feeds(pieces, labels, result, pieces.size)
-
-  var feeds = List<Feed>(), seen = Set<(Size, Char)>()
-  for index, piece in pieces {
-    invariant are_first_feeds(pieces, labels, feeds, index)
-    invariant every feed in feeds { seen.has((labels[feed.piece], feed.supply)) }
-    invariant every (label, name) in seen {
-      any feed in feeds { labels[feed.piece] == label and feed.supply == name }
+    invariant every earlier in circuit.stretches[..done] {
+      if has_clash(pieces, circuit.links, earlier.first_feed) {
+        any group in groups { group[0].piece == earlier.first_feed }
+      }
     }
 
-    :feed(supply) = piece.part else continue
-    if seen.has((labels[index], supply.name)) { continue }
-    seen.add((labels[index], supply.name))
-    feeds.push(Feed { piece: index, place: piece.place, supply: supply.name })
+    group = group_of(pieces, stretch)
+    proof stretch_is_group(pieces, circuit.links, stretch, group)
+    if group.size >= 2 { groups.push(group) }
   }
 
-  feeds
+  groups
+}
+
+fn group_of(pieces: [Piece], stretch: Stretch) -> Group {
+  proved require are_in_reading_order(stretch.pieces)
+
+  claim are_first_of_supplies(pieces, stretch.pieces, result)
+
+  var group = List<Feed>(), seen = Set<Char>()
+  for done, piece in stretch.pieces {
+    invariant are_first_of_supplies(pieces, stretch.pieces[..done], group)
+    invariant every name: Char {
+      seen.has(name) == any feed in group { feed.supply == name }
+    }
+
+    :feed(supply) = pieces[piece].part else continue
+    if seen.has(supply.name) { continue }
+    seen.add(supply.name)
+    group.push(Feed { piece, place: pieces[piece].place, supply: supply.name })
+  }
+
+  group
 }

@@ -1,17 +1,17 @@
 // A drawing's power wiring. It's traced once, and every check of the power works from the result.
 import ./nearest { Reach }
 import ./sketch { Piece, Sketch }
-import ./stretches
+import ./stretches { Stretch }
 import ./wiring { Links }
 
 pub type PowerCircuit {
   pub readonly links: Links,
-  pub readonly nearest: List<Reach?>,  // for each piece
-  pub readonly labels: List<Size>,     // for each piece
+  pub readonly nearest: List<Reach?>,     // for each piece
+  pub readonly stretches: List<Stretch>,  // those that have a feed
   pub readonly pieces: ProofOnly<List<Piece>>,
 }
   claim are_traced(@pieces, @links, @nearest)
-  claim stretches.are_labels(@links, @labels)
+  claim stretches.are_stretches(@pieces, @links, @stretches)
 
 // These are the drawing's power links, and each piece's nearest feed along them.
 pub spec fn are_traced(pieces: [Piece], power: [List<Size>], reaches: [Reach?]) -> Bool {
@@ -27,7 +27,7 @@ pub fn PowerCircuit.of(drawn: Sketch) -> PowerCircuit {
 
   links = wiring.links(drawn.pieces, :power)
   proof wiring.links_are_mutual(drawn.pieces, links)
-  labels = stretches.label(drawn.pieces, links)
+  fed = stretches.find(drawn.pieces, links)
   reaches = nearest.feeds(drawn.pieces, links)
-  PowerCircuit { links, nearest: reaches, labels, pieces: proof_only(drawn.pieces) }
+  PowerCircuit { links, nearest: reaches, stretches: fed, pieces: proof_only(drawn.pieces) }
 }

@@ -21,3 +21,9 @@ test "cables that cross are on different stretches" {
 test "runs that meet further down, or make a ring, are one stretch" {
   expect labeled([each("o o o", "o-o o"), "| | |", "+-+-+"]).all(first => first == 0)
 }
+
+test "the stretches that have a feed are listed once each, in the order of their first feeds" {
+  pieces = sketch.parse(sketch_of(["o AoA~o", "A"])).pieces
+  expect find(pieces, wiring.links(pieces, :power))
+    == [Stretch { first_feed: 1, pieces: [1, 2, 3] }, Stretch { first_feed: 6, pieces: [0, 6] }]
+}

@@ -8,7 +8,7 @@ import ./nearest { Reach }
 import ./power_circuit { PowerCircuit, are_traced }
 import ./sketch { Piece, Sketch }
 import ./source { Place }
-import ./stretches { are_connected }
+import ./stretches { Stretch, are_connected, is_feed, is_first_feed }
 import ./wiring { Links }
 
 // A stretch of power wiring: its first feed, all of its lamps' ratings and its lowest limit.
@@ -36,19 +36,9 @@ spec fn has_loop(power: [List<Size>], feed: Int) -> Bool {
   }
 }
 
-spec fn is_feed(drawn: Sketch, piece: Int) -> Bool {
-  0 <= piece < drawn.pieces.size and drawn.pieces[piece].part is :feed(_)
-}
-
-spec fn is_first_feed(drawn: Sketch, power: [List<Size>], feed: Int) -> Bool {
-  is_feed(drawn, feed) and every earlier in 0..feed {
-    not (is_feed(drawn, earlier) and are_connected(power, feed, earlier))
-  }
-}
-
 spec fn has_other_feed(drawn: Sketch, power: [List<Size>], feed: Int) -> Bool {
   any other in 0..drawn.pieces.size {
-    other != feed and is_feed(drawn, other) and are_connected(power, feed, other)
+    other != feed and is_feed(drawn.pieces, other) and are_connected(power, feed, other)
   }
 }
 
@@ -62,10 +52,14 @@ spec fn worst_case(drawn: Sketch, power: [List<Size>], feed: Int) -> Int {
     .sum(piece => if are_connected(power, feed, piece) { draw_at(drawn, piece) } else { 0 })
 }
 
+spec fn limit_of(drawn: Sketch, piece: Int) -> Rating? {
+  if not (0 <= piece < drawn.pieces.size) { return none }
+  drawn.properties.get(drawn.pieces[piece].symbol).limit
+}
+
 // A piece's limit, if it has one and is on the feed's stretch.
 spec fn limit_at(drawn: Sketch, power: [List<Size>], feed: Int, piece: Int) -> Rating? {
-  if not (0 <= piece < drawn.pieces.size and are_connected(power, feed, piece)) { return none }
-  drawn.properties.get(drawn.pieces[piece].symbol).limit
+  if are_connected(power, feed, piece) { limit_of(drawn, piece) } else { none }
 }
 
 // The power has more than one way to go, and the lamps together draw more than a limit.
@@ -78,7 +72,7 @@ spec fn is_unsure(drawn: Sketch, power: [List<Size>], feed: Int) -> Bool {
 
 // The warning is called for, and has its feed's place, the sum and the lowest limit.
 spec fn is_right(drawn: Sketch, power: [List<Size>], warning: Warning) -> Bool {
-  is_feed(drawn, warning.feed)
+  is_feed(drawn.pieces, warning.feed)
     and is_unsure(drawn, power, warning.feed)
     and warning.place == drawn.pieces[warning.feed].place
     and warning.microamps == worst_case(drawn, power, warning.feed)
@@ -94,12 +88,13 @@ pub fn find(drawn: Sketch, circuit: PowerCircuit) -> List<Warning> {
   proved require circuit.pieces == drawn.pieces
 
   claim every warning in result {
-    is_first_feed(drawn, circuit.links, warning.feed) and is_right(drawn, circuit.links, warning)
+    is_first_feed(drawn.pieces, circuit.links, warning.feed)
+      and is_right(drawn, circuit.links, warning)
   }
 
   // No stretch that's unsure is passed over in silence.
   claim every feed in 0..drawn.pieces.size {
-    if is_first_feed(drawn, circuit.links, feed) and is_unsure(drawn, circuit.links, feed) {
+    if is_first_feed(drawn.pieces, circuit.links, feed) and is_unsure(drawn, circuit.links, feed) {
       any warning in result { warning.feed == feed }
     }
   }
@@ -109,75 +104,80 @@ pub fn find(drawn: Sketch, circuit: PowerCircuit) -> List<Warning> {
     every earlier in 0..later { result[earlier].feed < result[later].feed }
   }
 
-  power = circuit.links
-  found = circuit.nearest
-  labels = circuit.labels
-  members = by_label(labels)
-  var warnings = List<Warning>(), seen = Set<Size>()
-  for index, piece in drawn.pieces {
-    invariant every label: Size {
-      seen.has(label)
-        == any earlier in 0..index { is_feed(drawn, earlier) and labels[earlier] == label }
-    }
-
-    invariant every feed in 0..index {
-      if is_first_feed(drawn, power, feed) and is_unsure(drawn, power, feed) {
-        any warning in warnings { warning.feed == feed }
+  var warnings = List<Warning>()
+  for done, stretch in circuit.stretches {
+    invariant every earlier in circuit.stretches[..done] {
+      if is_unsure(drawn, circuit.links, earlier.first_feed) {
+        any warning in warnings { warning.feed == earlier.first_feed }
       }
     }
 
     invariant every warning in warnings {
-      warning.feed < index
-        and is_first_feed(drawn, power, warning.feed)
-        and is_right(drawn, power, warning)
+      is_first_feed(drawn.pieces, circuit.links, warning.feed)
+        and is_right(drawn, circuit.links, warning)
+        and every later in done..circuit.stretches.size {
+          warning.feed < circuit.stretches[later].first_feed
+        }
     }
 
-    if piece.part is not :feed(_) or seen.has(labels[index]) { continue }
-    seen.add(labels[index])
-    stretch = members[labels[index]]
-    proof members_are_stretch(drawn, power, labels, index, stretch, labels.size)
-    proof if not has_other_feed(drawn, power, index) {
-      lone_feed_is_layered(drawn, power, found, labels, index)
-    }
-
-    if judge(drawn, power, found, index, stretch) is some(warning) { warnings.push(warning) }
+    if judge(drawn, circuit, stretch) is some(warning) { warnings.push(warning) }
   }
 
+  proof stretches.first_feeds_are_listed(drawn.pieces, circuit.links, circuit.stretches)
   warnings
 }
 
-// Lists the pieces that have each label.
-fn by_label(labels: [Size]) -> List<List<Size>> {
-  claim result.size == labels.size
-  claim every label in 0..result.size { result[label] == with_label(labels, label, labels.size) }
+fn judge(drawn: Sketch, circuit: PowerCircuit, stretch: Stretch) -> Warning? {
+  proved require circuit.pieces == drawn.pieces
+  proved require stretches.is_stretch(drawn.pieces, circuit.links, stretch)
 
-  var members = List.filled(labels.size, List<Size>())
-  for piece, label in labels { members[label].push(piece) }
+  claim (result is not none) == is_unsure(drawn, circuit.links, stretch.first_feed)
+  claim if result is some(warning) {
+    warning.feed == stretch.first_feed and is_right(drawn, circuit.links, warning)
+  }
 
-  members
-}
-
-fn judge(drawn: Sketch, power: Links, found: [Reach?], feed: Size, stretch: [Size]) -> Warning? {
-  proved require is_feed(drawn, feed), is_stretch(drawn, power, feed, stretch)
-  proved require has_other_feed(drawn, power, feed) or is_layered(power, found, feed)
-  proved require power.size == drawn.pieces.size
-
-  claim (result is not none) == is_unsure(drawn, power, feed)
-  claim if result is some(warning) { warning.feed == feed and is_right(drawn, power, warning) }
-
-  proof if not has_other_feed(drawn, power, feed) { loops_are_meetings(power, found, feed) }
-  limit = try stretch.filter_map(piece => drawn.settings(piece).limit).min()
-  microamps = stretch.sum(piece => i128(rating_of(drawn.pieces[piece])))
-  if microamps <= limit { return none }
-
-  is_shared = stretch.any(piece => piece != feed and drawn.pieces[piece].part is :feed(_))
-  if not (is_shared or stretch.any(piece => has_two_ways_in(power, found, piece))) { return none }
+  proof stretch_is_whole(drawn, circuit.links, stretch)
+  feed = stretch.first_feed
+  limit = try lowest_limit(drawn, stretch.pieces)
+  microamps = stretch.pieces.sum(piece => i128(rating_of(drawn.pieces[piece])))
+  if microamps <= limit or not has_second_way(drawn, circuit, stretch) { return none }
 
   Warning { feed, place: drawn.pieces[feed].place, microamps, limit }
 }
 
+fn lowest_limit(drawn: Sketch, pieces: [Size]) -> Rating? {
+  claim if result is some(lowest) {
+    any piece in pieces { limit_of(drawn, piece) == lowest }
+  }
+
+  claim every piece in pieces {
+    if limit_of(drawn, piece) is some(limit) { result is some(lowest) and lowest <= limit }
+  }
+
+  pieces.filter_map(piece => drawn.settings(piece).limit).min()
+}
+
 fn rating_of(piece: Piece) -> Rating {
   if piece.part is :lamp(kind) { kind.rating } else { 0 }
+}
+
+fn has_second_way(drawn: Sketch, circuit: PowerCircuit, stretch: Stretch) -> Bool {
+  proved require circuit.pieces == drawn.pieces
+  proved require stretches.is_stretch(drawn.pieces, circuit.links, stretch)
+
+  claim result
+    == (has_other_feed(drawn, circuit.links, stretch.first_feed)
+      or has_loop(circuit.links, stretch.first_feed))
+
+  proof stretch_is_whole(drawn, circuit.links, stretch)
+  feed = stretch.first_feed
+  if stretch.pieces.any(piece => piece != feed and drawn.pieces[piece].part is :feed(_)) {
+    return true
+  }
+
+  proof lone_feed_is_layered(drawn, circuit.links, circuit.nearest, feed)
+  proof loops_are_meetings(circuit.links, circuit.nearest, feed)
+  stretch.pieces.any(piece => has_two_ways_in(circuit.links, circuit.nearest, piece))
 }
 
 // With one feed and no loop, just one of a piece's neighbors leads back toward the feed. But the

@@ -1,78 +1,73 @@
-// Why grouping each supply's first feeds by their labels finds the supplies that are joined.
+// Why a stretch's group has two or more feeds if the stretch joins supplies.
 part of joined_supplies
 
-// Of the feeds before `end`, these are the first with each label and supply.
-spec fn are_first_feeds(pieces: [Piece], labels: [Size], feeds: [Feed], end: Int) -> Bool {
-  labels.size == pieces.size
-    and end <= pieces.size
-    and are_as_drawn(pieces, feeds)
-    and (every feed in feeds {
-      feed.piece < end
-        and every earlier in 0..feed.piece { not are_alike(pieces, labels, earlier, feed.piece) }
-    })
-    and every piece in 0..end {
-      if supply_at(pieces, piece) is not none {
-        any feed in feeds {
-          feed.piece <= piece and are_alike(pieces, labels, feed.piece, piece)
-        }
-      }
-    }
-}
-
-spec fn are_alike(pieces: [Piece], labels: [Size], one: Int, other: Int) -> Bool {
-  share_label(labels, one, other) and supply_at(pieces, one) == supply_at(pieces, other)
-}
-
-spec fn share_label(labels: [Size], one: Int, other: Int) -> Bool {
-  0 <= one < labels.size and 0 <= other < labels.size and labels[one] == labels[other]
-}
-
-// Every feed is in a group, which has just the feeds with its label.
-spec fn are_grouped(labels: [Size], feeds: [Feed], groups: [Group]) -> Bool {
-  (every group in groups { has_one_label(labels, feeds, group) }) and every feed in feeds {
-    any group in groups { share_label(labels, group[0].piece, feed.piece) }
+spec fn are_in_reading_order(members: [Size]) -> Bool {
+  every later in 0..members.size {
+    every earlier in 0..later { members[earlier] < members[later] }
   }
 }
 
-spec fn has_one_label(labels: [Size], feeds: [Feed], group: [Feed]) -> Bool {
-  group.size > 0
-    and are_rising(group)
-    and (every feed in group {
-      feeds.has(feed) and share_label(labels, group[0].piece, feed.piece)
+// Of the feeds among `members`, these are each supply's first.
+spec fn are_first_of_supplies(pieces: [Piece], members: [Size], feeds: [Feed]) -> Bool {
+  are_as_drawn(pieces, feeds)
+    and (every feed in feeds {
+      members.has(feed.piece) and every piece in members {
+        if supply_at(pieces, piece) == feed.supply { feed.piece <= piece }
+      }
     })
-    and every feed in feeds {
-      if share_label(labels, group[0].piece, feed.piece) { group.has(feed) }
+    and every piece in members {
+      if supply_at(pieces, piece) is some(name) {
+        any feed in feeds { feed.supply == name }
+      }
     }
 }
 
-proof fn stretches_are_groups(
-  pieces: [Piece],
-  power: [List<Size>],
-  labels: [Size],
-  feeds: [Feed],
-  groups: [Group],
-) {
-  require stretches.are_labels(power, labels), are_first_feeds(pieces, labels, feeds, pieces.size)
-  require are_grouped(labels, feeds, groups)
+// The feed's stretch joins supplies.
+spec fn has_clash(pieces: [Piece], power: [List<Size>], feed: Int) -> Bool {
+  any one in 0..pieces.size {
+    any other in 0..pieces.size {
+      are_connected(power, feed, one) and clash(pieces, power, one, other)
+    }
+  }
+}
 
-  claim every group in groups { is_group(pieces, power, group) }
+proof fn stretch_is_group(pieces: [Piece], power: [List<Size>], stretch: Stretch, group: [Feed]) {
+  require power.size == pieces.size, stretches.is_stretch(pieces, power, stretch)
+  require wiring.are_mutual(power), are_first_of_supplies(pieces, stretch.pieces, group)
 
-  claim every one in 0..pieces.size {
+  claim is_group(pieces, power, group) and group[0].piece == stretch.first_feed
+  claim if has_clash(pieces, power, stretch.first_feed) { group.size >= 2 }
+
+  stretches.connect(power, stretch.first_feed, stretch.first_feed, stretches.Steps { count: 0 })
+  prove every piece in 0..pieces.size {
+    stretch.pieces.has(piece) == are_connected(power, stretch.first_feed, piece)
+  }
+
+  prove every one in 0..pieces.size {
     every other in 0..pieces.size {
-      if clash(pieces, power, one, other) {
-        any group in groups {
-          group.size >= 2 and are_connected(power, group[0].piece, one)
-        }
+      if are_connected(power, stretch.first_feed, other) {
+        are_connected(power, one, other) == are_connected(power, stretch.first_feed, one)
       }
     }
   } by {
-    // Each of the two supplies has a first feed on this stretch, and its group has both.
-    if feeds.first_where(feed => are_alike(pieces, labels, feed.piece, one)) is some(first)
-        and feeds.first_where(feed => are_alike(pieces, labels, feed.piece, other)) is some(second)
-        and groups.first_where(each => share_label(labels, each[0].piece, first.piece))
-          is some(found) {
-      prove found.has(first) and found.has(second) and first != second
-      prove found.size >= 2 and are_connected(power, found[0].piece, one)
+    if are_connected(power, one, other) {
+      stretches.connect_back(power, one, other)
+      stretches.connect_through(power, stretch.first_feed, other, one)
+    } else if are_connected(power, stretch.first_feed, one) {
+      stretches.connect_back(power, stretch.first_feed, one)
+      stretches.connect_through(power, one, stretch.first_feed, other)
     }
+  }
+
+  prove group.size > 0 and group[0].piece == stretch.first_feed
+  prove every one in 0..pieces.size {
+    every other in 0..pieces.size {
+      if are_connected(power, stretch.first_feed, one) and clash(pieces, power, one, other) {
+        group.size >= 2
+      }
+    }
+  } by {
+    stretches.connect_through(power, stretch.first_feed, one, other)
+    prove stretch.pieces.has(one) and stretch.pieces.has(other)
   }
 }

@@ -43,7 +43,7 @@ pub proof fn connect(power: [List<Size>], from: Int, to: Int, steps: Steps) {
   claim are_connected(power, from, to)
 }
 
-proof fn connect_through(power: [List<Size>], from: Int, middle: Int, to: Int) {
+pub proof fn connect_through(power: [List<Size>], from: Int, middle: Int, to: Int) {
   require are_connected(power, from, middle), are_connected(power, middle, to), 0 <= to < power.size
 
   claim are_connected(power, from, to)
@@ -57,6 +57,40 @@ proof fn connect_through(power: [List<Size>], from: Int, middle: Int, to: Int) {
     }
   } by {
     ways_add_up(power, from, middle, first.count, second.count)
+  }
+}
+
+// By induction on the length of the way.
+proof fn way_reverses(power: [List<Size>], from: Int, steps: Int) {
+  require wiring.are_mutual(power), 0 <= from < power.size
+
+  claim every to in 0..power.size {
+    if wiring.is_wired(power, from, to, steps) { wiring.is_wired(power, to, from, steps) }
+  }
+
+  if steps > 0 {
+    way_reverses(power, from, steps - 1)
+    prove every back in 0..power.size {
+      every to in power[back] {
+        if wiring.is_wired(power, from, back, steps - 1) { wiring.is_wired(power, to, from, steps) }
+      }
+    } by {
+      prove wiring.is_wired(power, to, to, 0)
+      ways_add_up(power, to, back, 1, steps - 1)
+    }
+  }
+}
+
+pub proof fn connect_back(power: [List<Size>], from: Int, to: Int) {
+  require wiring.are_mutual(power), 0 <= from < power.size, 0 <= to < power.size
+  require are_connected(power, from, to)
+
+  claim are_connected(power, to, from)
+
+  prove every steps: Steps {
+    if wiring.is_wired(power, from, to, steps.count) { are_connected(power, to, from) }
+  } by {
+    way_reverses(power, from, steps.count)
   }
 }
 
@@ -122,4 +156,33 @@ proof fn way_keeps_label(power: [List<Size>], labels: [Size], from: Int, steps: 
   }
 
   if steps > 0 { way_keeps_label(power, labels, from, steps - 1) }
+}
+
+// A label leads to the stretch whose first feed has it, or to none if there's no such stretch.
+spec fn are_indexed(labels: [Size], listed: [Stretch], index_by_label: [Size?]) -> Bool {
+  (every index, stretch in listed {
+    stretch.first_feed < labels.size
+      and labels[stretch.first_feed] < index_by_label.size
+      and index_by_label[labels[stretch.first_feed]] == index
+  })
+    and every each, entry in index_by_label {
+      if entry is some(index) {
+        index < listed.size and labels[listed[index].first_feed] == each
+      }
+    }
+}
+
+// A stretch has only one first feed.
+pub proof fn first_feeds_are_listed(pieces: [Piece], power: [List<Size>], listed: [Stretch]) {
+  require power.size == pieces.size, wiring.are_mutual(power), are_stretches(pieces, power, listed)
+
+  claim every feed in 0..pieces.size {
+    if is_first_feed(pieces, power, feed) {
+      any stretch in listed { stretch.first_feed == feed }
+    }
+  } by {
+    if listed.first_where(each => are_connected(power, each.first_feed, feed)) is some(stretch) {
+      connect_back(power, stretch.first_feed, feed)
+    }
+  }
 }

@@ -1,5 +1,4 @@
-// Why a stretch with one feed has a loop just when one of its pieces has two ways in, and why the
-// pieces with a feed's label are its stretch.
+// Why a stretch with one feed has a loop just when one of its pieces has two ways in.
 part of unsure
 
 spec fn depth(found: [Reach?], piece: Int) -> Int {
@@ -181,15 +180,9 @@ proof fn wired_is_found(
   }
 }
 
-proof fn lone_feed_is_layered(
-  drawn: Sketch,
-  power: [List<Size>],
-  found: [Reach?],
-  labels: [Size],
-  feed: Size,
-) {
-  require are_traced(drawn.pieces, power, found), stretches.are_labels(power, labels)
-  require wiring.are_mutual(power), is_feed(drawn, feed), not has_other_feed(drawn, power, feed)
+proof fn lone_feed_is_layered(drawn: Sketch, power: [List<Size>], found: [Reach?], feed: Size) {
+  require are_traced(drawn.pieces, power, found)
+  require is_feed(drawn.pieces, feed), not has_other_feed(drawn, power, feed)
 
   claim is_layered(power, found, feed)
 
@@ -203,16 +196,25 @@ proof fn lone_feed_is_layered(
 
   prove every piece in 0..power.size {
     if are_connected(power, feed, piece) { found[piece] is some(reach) and reach.feed == feed }
+  } by {
+    if found[piece] is some(reach) {
+      stretches.connect(power, reach.feed, piece, stretches.Steps { count: reach.steps })
+      stretches.connect_back(power, reach.feed, piece)
+      stretches.connect_through(power, feed, piece, reach.feed)
+    }
   }
 
   prove every piece in 0..power.size {
     every neighbor in power[piece] {
-      labels[piece] == labels[neighbor]
-        and neighbor != piece
-        and power[piece].count_of(neighbor) == 1
+      if are_connected(power, feed, piece) {
+        are_connected(power, feed, neighbor)
+          and neighbor != piece
+          and power[piece].count_of(neighbor) == 1
+      }
     }
   } by {
     stretches.connect(power, piece, neighbor, stretches.Steps { count: 1 })
+    stretches.connect_through(power, feed, piece, neighbor)
   }
 
   prove wiring.is_wired(power, feed, feed, 0) and depth(found, feed) == 0
@@ -228,51 +230,17 @@ proof fn lone_feed_is_layered(
   }
 }
 
-// Lists the pieces before `end` that have this label.
-spec fn with_label(labels: [Size], label: Int, end: Int) -> [Size] {
-  if end <= 0 or end > labels.size or end > 1 << 56 { return [] }
-  earlier = with_label(labels, label, end - 1)
-  if labels[end - 1] == label { earlier + [Size(end - 1)] } else { earlier }
-}
+proof fn stretch_is_whole(drawn: Sketch, power: [List<Size>], stretch: Stretch) {
+  require stretches.is_stretch(drawn.pieces, power, stretch)
 
-spec fn is_stretch(drawn: Sketch, power: [List<Size>], feed: Size, stretch: [Size]) -> Bool {
-  (every piece in stretch {
-    piece < drawn.pieces.size and are_connected(power, feed, piece)
-  })
-    and (every piece in 0..drawn.pieces.size {
-      if are_connected(power, feed, piece) { stretch.has(piece) }
-    })
-    and stretch.sum(piece => draw_at(drawn, piece)) == worst_case(drawn, power, feed)
-}
-
-proof fn members_are_stretch(
-  drawn: Sketch,
-  power: [List<Size>],
-  labels: [Size],
-  feed: Size,
-  stretch: [Size],
-  end: Int,
-) {
-  require stretches.are_labels(power, labels), feed < labels.size, labels.size == drawn.pieces.size
-  require 0 <= end <= labels.size, stretch == with_label(labels, labels[feed], end)
-
-  claim every piece in stretch { piece < end and are_connected(power, feed, piece) }
-  claim every piece in 0..end {
-    if are_connected(power, feed, piece) { stretch.has(piece) }
+  claim every piece in stretch.pieces {
+    piece < drawn.pieces.size and are_connected(power, stretch.first_feed, piece)
   }
 
-  claim stretch.sum(piece => draw_at(drawn, piece))
-    == range_list(0, end)
-      .sum(piece => if are_connected(power, feed, piece) { draw_at(drawn, piece) } else { 0 })
-
-  if end > 0 {
-    members_are_stretch(
-      drawn,
-      power,
-      labels,
-      feed,
-      with_label(labels, labels[feed], end - 1),
-      end - 1,
-    )
+  claim every piece in 0..drawn.pieces.size {
+    if are_connected(power, stretch.first_feed, piece) { stretch.pieces.has(piece) }
   }
+
+  claim stretch.pieces.sum(piece => draw_at(drawn, piece))
+    == worst_case(drawn, power, stretch.first_feed)
 }
