@@ -119,8 +119,8 @@ pub fn total(lamps: [Lamp]) -> i128 {
 }
 
 fn total_supply(supply: Supply, feeds: [FeedLoad]) -> SupplyLoad {
-  own_feeds = feeds.filter(feed => feed.supply == supply.name)
-  SupplyLoad { supply, microamps: own_feeds.sum(feed => feed.microamps) }
+  microamps = feeds.sum(feed => if feed.supply == supply.name { feed.microamps } else { 0 })
+  SupplyLoad { supply, microamps }
 }
 
 pub fn SupplyLoad.is_overloaded(self) -> Bool { @microamps > @supply.rating }
