@@ -2,8 +2,8 @@
 import cli
 import io
 import system
+import ./drop_check { DropCheck }
 import ./drops { Drops }
-import ./estimate { Estimate }
 import ./exports
 import ./layout { Layout }
 import ./loads { Loads }
@@ -13,8 +13,6 @@ import ./power_circuit { PowerCircuit }
 import ./reports
 import ./sketch { Sketch }
 import ./source { Mistake }
-import ./unsure
-import ./ways { Ways }
 
 // Follows the light strips in a wiring sketch.
 data Options { command: Command }
@@ -49,6 +47,10 @@ fn refusal(file: cli.File, mistake: Mistake) -> Failure {
   Failure { exit_code: exit_refused, message: "{file.text()}{suffix}: {mistake.message}" }
 }
 
+fn power_fault(file: cli.File, causes: Str) -> Failure {
+  Failure { exit_code: exit_power_fault, message: "{file.text()}: {causes}" }
+}
+
 fn read_sketch(file: cli.File) -> (Sketch, Layout) {
   parse_file(file, text => {
     drawn = sketch.parse(text)
@@ -67,48 +69,16 @@ fn run(command: Command) {
   // Nothing is printed for a sketch or a picture that's refused.
   claim before print(_) { Layout.of returned _ }
   claim if picture.parse failed _ or paint.values failed _ { print never called }
-  claim if Estimate.of failed _ { print never called }
+  claim if DropCheck.of failed _ { print never called }
   claim never uses Stdout except [print]
 
   // Each step is given what the proved step before it returned.
   claim before reports.load(totals) { last Loads.of returned found and totals == found }
+  claim before reports.drop(checked) { last DropCheck.of returned found and checked == found }
   claim before exports.position_map(lamps) { last Layout.lamps returned listed and lamps == listed }
   claim before paint.values(_, _, lamps) { last Layout.lamps returned listed and lamps == listed }
   claim before exports.color_values(lamps, values) {
     last paint.values(_, _, listed) returned painted and lamps == listed and values == painted
-  }
-
-  claim before Ways.of(circuit) {
-    last Loads.of(_, _, traced) returned _ and identical(circuit, traced)
-  }
-
-  claim before Estimate.of(drawn, lamps, paths) {
-    last Loads.of(loaded, listed, _) returned _
-      and identical(drawn, loaded)
-      and lamps == listed
-      and last Ways.of returned found
-      and identical(paths, found)
-  }
-
-  claim before Drops.of(drawn, lamps, circuit, totals, sums) {
-    last Loads.of(loaded, listed, traced) returned found
-      and identical(circuit, traced)
-      and identical(drawn, loaded)
-      and lamps == listed
-      and totals == found
-      and last Estimate.of returned estimated
-      and sums == estimated
-  }
-
-  claim before unsure.find(drawn, _) {
-    last Loads.of(loaded, _, _) returned _ and identical(drawn, loaded)
-  }
-
-  claim before reports.drop(_, judged, warnings) {
-    last Drops.of returned found
-      and judged == found
-      and last unsure.find returned listed
-      and warnings == listed
   }
 
   // No command succeeds without taking its steps, and then printing what they gave.
@@ -124,12 +94,12 @@ fn run(command: Command) {
 
   // Unpowered lamps, and supplies that are overloaded or joined, never end in success.
   claim if succeeds {
-    every Loads.of(_, _, _) returned totals { totals.is_sound() }
+    every Loads.of returned totals { totals.is_sound() }
   }
 
   // Nor does anything that's low, high or hot.
   claim if succeeds {
-    every Drops.of(_, _, _, _, _) returned found { found.is_sound() }
+    every Drops.of returned judged { judged.is_sound() }
   }
 
   match command {
@@ -141,25 +111,13 @@ fn run(command: Command) {
       (drawn, plan) = read_sketch(file)
       totals = Loads.of(drawn, plan.lamps(), PowerCircuit.of(drawn))
       print(reports.load(totals))
-      if not totals.is_sound() {
-        message = "{file.text()}: {reports.power_fault(totals)}"
-        fail Failure { exit_code: exit_power_fault, message }
-      }
+      if not totals.is_sound() { fail power_fault(file, reports.load_fault(totals)) }
     }
     :drop(file) => {
       (drawn, plan) = read_sketch(file)
-      lamps = plan.lamps()
-      circuit = PowerCircuit.of(drawn)
-      totals = Loads.of(drawn, lamps, circuit)
-      paths = Ways.of(circuit)
-      sums = Estimate.of(drawn, lamps, paths) catch mistake { fail refusal(file, mistake) }
-      found = Drops.of(drawn, lamps, circuit, totals, sums)
-      warnings = unsure.find(drawn, circuit)
-      print(reports.drop(totals, found, warnings))
-      if not (totals.is_sound() and found.is_sound()) {
-        message = "{file.text()}: {reports.drop_fault(totals, found)}"
-        fail Failure { exit_code: exit_power_fault, message }
-      }
+      checked = DropCheck.of(drawn, plan.lamps()) catch mistake { fail refusal(file, mistake) }
+      print(reports.drop(checked))
+      if not checked.is_sound() { fail power_fault(file, reports.drop_fault(checked)) }
     }
     :map(file) => {
       (_, plan) = read_sketch(file)

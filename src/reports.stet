@@ -1,6 +1,7 @@
 // What the commands print for people to read.
 import unicode
 import ./current
+import ./drop_check { DropCheck }
 import ./drops { Drops, Lowest }
 import ./joined_supplies { Group }
 import ./layout { Chain, Lamp, Layout }
@@ -63,8 +64,8 @@ pub fn load(totals: Loads) -> Text {
   sections.join("\n")
 }
 
-// Says why the power didn't pass its check.
-pub fn power_fault(totals: Loads) -> Text {
+// Says why the power didn't pass `load`'s check.
+pub fn load_fault(totals: Loads) -> Text {
   var causes = List<Text>()
   if not totals.has_enough_power() { causes.push("a lamp is unpowered or a supply is overloaded") }
   if not totals.joined.is_empty() { causes.push("supplies are joined") }
@@ -116,21 +117,23 @@ fn joined_list(groups: [Group]) -> Text {
   output
 }
 
-pub fn drop(totals: Loads, found: Drops, warnings: [Warning]) -> Text {
-  var sections: List<Text> = [load(totals)]
-  if not found.lowest.is_empty() { sections.push(lowest_table(found.lowest)) }
-  findings = finding_list(found, warnings)
+pub fn drop(checked: DropCheck) -> Text {
+  claim before load(totals) { totals == checked.loads }
+
+  var sections: List<Text> = [load(checked.loads)]
+  if not checked.drops.lowest.is_empty() { sections.push(lowest_table(checked.drops.lowest)) }
+  findings = finding_list(checked.drops, checked.warnings)
   if not findings.is_empty() { sections.push(findings) }
   sections.join("\n")
 }
 
 // Says why the power didn't pass `drop`'s checks, which include `load`'s.
-pub fn drop_fault(totals: Loads, found: Drops) -> Text {
+pub fn drop_fault(checked: DropCheck) -> Text {
   var causes = List<Text>()
-  if not totals.is_sound() { causes.push(power_fault(totals)) }
-  if not found.low.is_empty() { causes.push("a lamp's voltage is too low") }
-  if not found.high.is_empty() { causes.push("a lamp's voltage is too high") }
-  if not found.hot.is_empty() { causes.push("the wiring runs hot") }
+  if not checked.loads.is_sound() { causes.push(load_fault(checked.loads)) }
+  if not checked.drops.low.is_empty() { causes.push("a lamp's voltage is too low") }
+  if not checked.drops.high.is_empty() { causes.push("a lamp's voltage is too high") }
+  if not checked.drops.hot.is_empty() { causes.push("the wiring runs hot") }
   causes.join(", and ")
 }
 
