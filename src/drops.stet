@@ -1,6 +1,5 @@
 // Judges the estimated voltages and currents against what the sketch allows.
 import big
-import ./current { Rating }
 import ./estimate { Estimate, Reading }
 import ./layout { Lamp }
 import ./loads { FeedLoad, Loads, SupplyLoad }
@@ -8,6 +7,7 @@ import ./nearest { Reach }
 import ./power_circuit { PowerCircuit }
 import ./sketch { Sketch }
 import ./source { Place }
+import ./units { Rating }
 
 // A feed, and its lamp that has the lowest voltage.
 pub data Lowest { supply: Char, place: Place, lamp: Lamp, picovolts: big.Integer }

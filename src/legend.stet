@@ -1,8 +1,8 @@
 // What each character in a drawing stands for. The wiring is built in, and the lines above the
 // drawing declare its lamps, supplies and controllers.
-import ./current { Rating }
 import ./properties
 import ./source { Direction, Mistake, Place }
+import ./units { Rating }
 
 // The order in which a lamp expects its red, green and blue values.
 pub type ChannelOrder = rgb | rbg | grb | gbr | brg | bgr
@@ -125,7 +125,7 @@ fn parse_declaration(words: [Str], place: Place) -> (Char, Part) {
 }
 
 pub fn parse_rating(word: Str, place: Place) -> Rating {
-  current.parse(word)
+  units.parse_current(word)
     else fail Mistake { place, message: "'{word}' isn't a current, such as 60mA or 2.5A" }
 }
 

@@ -1,8 +1,7 @@
 // The voltages, resistances and current limits that a sketch gives to its characters.
-import ./current { Rating }
 import ./legend { Legend, Part }
 import ./source { Mistake, Place }
-import ./units { Microohms, Picovolts }
+import ./units { Microohms, Picovolts, Rating }
 import ./wiring
 
 // The voltages that a lamp works on.
@@ -101,8 +100,8 @@ fn parse_range(least: Str, most: Str, place: Place) -> Range {
 }
 
 fn parse_cable(length_word: Str, area_word: Str, place: Place) -> Microohms {
-  length = units.parse(length_word, "m") else fail bad_number(length_word, "m", place)
-  area = units.parse(area_word, "mm2") else fail bad_number(area_word, "mm2", place)
+  length = units.parse_plain(length_word, "m") else fail bad_number(length_word, "m", place)
+  area = units.parse_plain(area_word, "mm2") else fail bad_number(area_word, "mm2", place)
   if area == 0 {
     fail Mistake { place, message: "a cable's area can't be zero" }
   }

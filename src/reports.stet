@@ -1,12 +1,11 @@
 // What the commands print for people to read.
 import unicode
-import ./current
 import ./drop_check { DropCheck }
 import ./drops { Drops, Lowest }
 import ./joined_supplies { Group }
 import ./layout { Chain, Lamp, Layout }
 import ./loads { FeedLoad, Loads, SupplyLoad }
-import ./units
+import ./units { current_text, voltage_text }
 import ./unsure { Warning }
 
 // Lists the chains, and then shows each lamp's number at its position.
@@ -79,7 +78,7 @@ fn feed_table(feeds: [FeedLoad]) -> Text {
     rows.push([
       "{feed.supply}",
       "{feed.place}",
-      current.text(feed.microamps),
+      current_text(feed.microamps),
       "{feed.lamps.size}",
       if labels.is_empty() { "none" } else { labels.join(" ") },
     ])
@@ -92,16 +91,16 @@ fn supply_table(supplies: [SupplyLoad]) -> Text {
   var rows: List<List<Text>> = [["supply", "load", "rating", "status"]]
   for total in supplies {
     rating = total.supply.rating
-    margin = current.text((total.microamps - rating).abs())
+    margin = current_text((total.microamps - rating).abs())
     status = if total.is_overloaded() { "OVERLOADED by {margin}" } else { "{margin} to spare" }
-    rows.push(["{total.supply.name}", current.text(total.microamps), current.text(rating), status])
+    rows.push(["{total.supply.name}", current_text(total.microamps), current_text(rating), status])
   }
 
   unicode.format_table(rows, [:left, :right, :right])
 }
 
 fn unpowered_list(lamps: [Lamp]) -> Text {
-  needed = current.text(loads.total(lamps))
+  needed = current_text(loads.total(lamps))
   var output = "UNPOWERED: {lamps.size.with_noun("lamp", "lamps")}, needing {needed}\n"
   for run in runs(lamps) { output.add("  {run.label()} at {run.first.place}\n") }
   output
@@ -141,7 +140,7 @@ fn lowest_table(feeds: [Lowest]) -> Text {
   var rows: List<List<Text>> = [["feed", "at", "lowest", "lamp"]]
   for feed in feeds {
     label = "{feed.lamp.controller}:{feed.lamp.number}"
-    rows.push(["{feed.supply}", "{feed.place}", units.voltage_text(feed.picovolts), label])
+    rows.push(["{feed.supply}", "{feed.place}", voltage_text(feed.picovolts), label])
   }
 
   unicode.format_table(rows, [:left, :left, :right])
@@ -152,13 +151,13 @@ fn finding_list(found: Drops, warnings: [Warning]) -> Text {
   for run in runs(found.low) { output.add("LOW: {run.label()} at {run.first.place}\n") }
   for run in runs(found.high) { output.add("HIGH: {run.label()} at {run.first.place}\n") }
   for spot in found.hot {
-    carried = current.text(spot.microamps)
-    output.add("HOT: {spot.place} carries {carried}, limit {current.text(spot.limit)}\n")
+    carried = current_text(spot.microamps)
+    output.add("HOT: {spot.place} carries {carried}, limit {current_text(spot.limit)}\n")
   }
 
   for warning in warnings {
-    risk = "may share {current.text(warning.microamps)} unevenly"
-    limit = current.text(warning.limit)
+    risk = "may share {current_text(warning.microamps)} unevenly"
+    limit = current_text(warning.limit)
     output.add("UNSURE: the wiring fed at {warning.place} {risk}, lowest limit {limit}\n")
   }
 

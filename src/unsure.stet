@@ -2,13 +2,13 @@
 // go, and one of them could carry too much.
 part proofs/unsure
 
-import ./current { Rating }
 import ./loads
 import ./nearest { Reach }
 import ./power_circuit { PowerCircuit, are_traced }
 import ./sketch { Piece, Sketch }
 import ./source { Place }
 import ./stretches { Stretch, are_connected, is_feed, is_first_feed }
+import ./units { Rating }
 import ./wiring { Links }
 
 // A stretch of power wiring: its first feed, all of its lamps' ratings and its lowest limit.
