@@ -5,7 +5,7 @@ part proofs/estimate
 import big
 import ./layout { Lamp }
 import ./legend { Part }
-import ./properties { Range, Settings }
+import ./settings { Range, Settings }
 import ./sketch { Sketch }
 import ./source { Mistake }
 import ./units { Picovolts }

@@ -1,3 +1,4 @@
+import ./declarations { parse }
 import ./helpers
 
 fn refusal(text: Str) -> Text { helpers.refusal(() => parse(text.lines())) }
@@ -8,7 +9,7 @@ fn Legend.only_part(self, symbol: Char) -> Part {
 }
 
 test "lamps, supplies and controllers are declared" {
-  legend = parse([
+  symbols = parse([
     "// The hall",
     "lamp o 60mA",
     "lamp ● 0.02A GRB  // the small ones",
@@ -17,14 +18,14 @@ test "lamps, supplies and controllers are declared" {
     "  supply A 500mA",
     "controller 1",
     "controller 2 from 100",
-  ])
-  expect legend.only_part('o') == :lamp(LampType { rating: 60_000, order: :rgb })
-  expect legend.only_part('●') == :lamp(LampType { rating: 20_000, order: :grb })
-  expect legend.only_part('1') == :controller(Controller { name: '1', first_number: 0 })
-  expect legend.only_part('2') == :controller(Controller { name: '2', first_number: 100 })
-  expect legend.supplies()
+  ]).legend
+  expect symbols.only_part('o') == :lamp(LampType { rating: 60_000, order: :rgb })
+  expect symbols.only_part('●') == :lamp(LampType { rating: 20_000, order: :grb })
+  expect symbols.only_part('1') == :controller(Controller { name: '1', first_number: 0 })
+  expect symbols.only_part('2') == :controller(Controller { name: '2', first_number: 100 })
+  expect symbols.supplies()
     == [Supply { name: 'B', rating: 2_000_000 }, Supply { name: 'A', rating: 500_000 }]
-  expect legend.parts('x') is none
+  expect symbols.parts('x') is none
 }
 
 test "a character has one meaning" {

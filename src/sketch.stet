@@ -1,6 +1,7 @@
-// Reads a sketch: a legend, the line "drawing:", and then the drawing.
+// Reads a sketch: its declarations, the line "drawing:", and then the drawing.
+import ./declarations
 import ./legend { Legend, Part, Supply }
-import ./properties { Properties, Settings }
+import ./settings { Settings }
 import ./source { Mistake, Place }
 
 pub data Piece { place: Place, symbol: Char, part: Part }
@@ -9,7 +10,7 @@ pub data Piece { place: Place, symbol: Char, part: Part }
 pub type Sketch {
   pub readonly supplies: List<Supply>,
   pub readonly pieces: List<Piece>,
-  pub readonly properties: Properties,
+  settings_by_symbol: Map<Char, Settings>,
 }
   claim are_in_reading_order(@pieces) and are_apart(@pieces)
   claim has_each_controller_once(@pieces)
@@ -51,22 +52,25 @@ pub spec fn has_each_controller_once(pieces: [Piece]) -> Bool {
   }
 }
 
-pub fn Sketch.settings(self, piece: Size) -> Settings { @properties.get(@pieces[piece].symbol) }
+pub fn Sketch.settings(self, piece: Size) -> Settings { @settings_of(@pieces[piece].symbol) }
+
+pub fn Sketch.settings_of(self, symbol: Char) -> Settings {
+  @settings_by_symbol.get(symbol) else Settings {}
+}
 
 pub fn parse(text: Str) -> Sketch {
   lines = text.lines()
   source.check_comments(lines)
-  heading = source.find_heading(lines, "drawing:")
+  heading = source.find_heading(lines, declarations.heading)
     else fail Mistake { message: "expected a line that says 'drawing:', above the drawing" }
-  symbols = legend.parse(lines[..heading])
-  declared = properties.parse(lines[..heading], symbols)
-  pieces = parse_drawing(lines, heading + 1, symbols)
+  declared = declarations.parse(lines[..heading])
+  pieces = parse_drawing(lines, heading + 1, declared.legend)
   if not pieces.any(piece => piece.part is :lamp(_)) {
     fail Mistake { message: "the drawing has no lamps" }
   }
 
   check_controllers(pieces)
-  Sketch { supplies: symbols.supplies(), pieces, properties: declared }
+  Sketch { supplies: declared.legend.supplies(), pieces, settings_by_symbol: declared.settings }
 }
 
 spec fn stands_before_comment(piece: Piece, lines: [Str]) -> Bool {

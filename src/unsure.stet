@@ -54,7 +54,7 @@ spec fn worst_case(drawn: Sketch, power: [List<Size>], feed: Int) -> Int {
 
 spec fn limit_of(drawn: Sketch, piece: Int) -> Rating? {
   if not (0 <= piece < drawn.pieces.size) { return none }
-  drawn.properties.get(drawn.pieces[piece].symbol).limit
+  drawn.settings_of(drawn.pieces[piece].symbol).limit
 }
 
 // A piece's limit, if it has one and is on the feed's stretch.

@@ -2,11 +2,9 @@
 // though most pieces carry both.
 part proofs/wiring
 
-import ./legend { Part, Shape }
+import ./legend { Circuit, Part, Shape, carries }
 import ./sketch { Piece }
 import ./source { Direction, Place }
-
-pub type Circuit = signal | power
 
 // For each piece, the pieces that it's joined to in one circuit.
 pub type Links = List<List<Size>>
@@ -82,13 +80,6 @@ pub spec fn is_wired(power: [List<Size>], from: Int, to: Int, steps: Int) -> Boo
     (any neighbor in power[previous] { neighbor == to })
       and is_wired(power, from, previous, steps - 1)
   }
-}
-
-pub table carries(part: Part, circuit: Circuit) -> Bool {
-  :wire(_, :power_only)  | :signal => false
-  :wire(_, :signal_only) | :power  => false
-  :controller(_)         | :power  => false
-  _                      | _       => true
 }
 
 table has_contact(part: Part, side: Direction) -> Bool {

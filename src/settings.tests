@@ -1,15 +1,13 @@
 import ./helpers { sketch_of }
-import ./sketch
+import ./sketch { Sketch }
 
 // The lines stand above the legend, so the first of them is line 1.
-fn properties_of(lines: Str) -> Properties {
-  sketch.parse("{lines}\n{sketch_of(["Co"])}").properties
-}
+fn sketch_below(lines: Str) -> Sketch { sketch.parse("{lines}\n{sketch_of(["Co"])}") }
 
-fn refusal(lines: Str) -> Text { helpers.refusal(() => properties_of(lines)) }
+fn refusal(lines: Str) -> Text { helpers.refusal(() => sketch_below(lines)) }
 
 test "a line gives its value to each character that it names" {
-  found = properties_of("""
+  drawn = sketch_below("""
     volts AB 5V
     volts o 5V 5V  // exactly
     resistance oA 15mohm
@@ -17,17 +15,23 @@ test "a line gives its value to each character that it names" {
     limit o=# 5A
     """)
   five = 5_000_000_000_000
-  expect found.get('A') == Settings { voltage: five, resistance: 15_000 }
-  expect found.get('B') == Settings { voltage: five }
-  expect found.get('o')
+  expect drawn.settings_of('A') == Settings { voltage: five, resistance: 15_000 }
+  expect drawn.settings_of('B') == Settings { voltage: five }
+  expect drawn.settings_of('o')
     == Settings { range: Range { least: five, most: five }, resistance: 15_000, limit: 5_000_000 }
-  for symbol in "-|v".chars { expect found.get(symbol) == Settings { resistance: 11_667 } }
-  for symbol in "=#".chars { expect found.get(symbol) == Settings { limit: 5_000_000 } }
-  for symbol in "*+^".chars { expect found.get(symbol) == Settings {} }
+  for symbol in "-|v".chars {
+    expect drawn.settings_of(symbol) == Settings { resistance: 11_667 }
+  }
+
+  for symbol in "=#".chars {
+    expect drawn.settings_of(symbol) == Settings { limit: 5_000_000 }
+  }
+
+  for symbol in "*+^".chars { expect drawn.settings_of(symbol) == Settings {} }
 }
 
 test "a limit is a current, so it may be above 10000 and have six decimals" {
-  expect properties_of("limit o 20000.000001A").get('o').limit == 20_000_000_001
+  expect sketch_below("limit o 20000.000001A").settings_of('o').limit == 20_000_000_001
 }
 
 test "a malformed line says what was expected" {
