@@ -1,268 +1,228 @@
 // These tests run the real main on a simulated machine.
 import server/scenarios { CommandResult, run_command, write_file }
+import ./commands/runner { faulty, lightstrip, printed, refused }
 import ./helpers { sketch_of }
 
-// Runs a test's commands on a machine where the file "wall" has this drawing.
-fn with_wall(rows: [Str], scene: fn()) {
-  scenarios.run(main, autostart: false, files: [("wall", sketch_of(rows))], scene)
-}
+const swallowed = "this comment goes on after a carriage return, so end its line with LF or CR LF"
 
-fn printed(lines: Str) -> CommandResult { CommandResult { stdout: "{lines}\n" } }
+// Makes a sketch with lamp o, supply A and controller C, and these lines from line 4.
+fn below_legend(lines: Str) -> Text { "lamp o 60mA GRB\nsupply A 1A\ncontroller C\n{lines}\n" }
 
 test "numbers shows a chain where it's drawn" with scenarios {
-  with_wall(["C>oooooo+", "        |", "  oo-ooo<"], () => {
-    expect run_command("numbers wall") == printed("""
-      controller  lamps  numbers
-      C              11  0-10
+  wall = sketch_of(["C>oooooo+", "        |", "  oo-ooo<"])
+  report = """
+    controller  lamps  numbers
+    C              11  0-10
 
-      The grid is 6 wide and 2 high.
-        0  1  2  3  4  5
-       10  9     8  7  6
-      """)
-  })
+    The grid is 6 wide and 2 high.
+      0  1  2  3  4  5
+     10  9     8  7  6
+    """
+  expect lightstrip(:numbers, wall) == printed(report)
 }
 
 test "numbers names the controller if there are several" with scenarios {
-  with_wall(["C-", "", "Do"], () => {
-    expect run_command("numbers wall") == printed("""
-      controller  lamps  numbers
-      C               0  none
-      D               1  100
+  wall = sketch_of(["C-", "", "Do"])
+  report = """
+    controller  lamps  numbers
+    C               0  none
+    D               1  100
 
-      The grid is 1 wide and 1 high.
-       D:100
-      """)
-  })
+    The grid is 1 wide and 1 high.
+     D:100
+    """
+  expect lightstrip(:numbers, wall) == printed(report)
 }
 
 test "numbers lines up three chains, whatever their names" with scenarios {
-  with_wall([], () => {
-    write_file("three", "lamp o 1A\ncontroller É\ncontroller F\ncontroller G\ndrawing:\nGo Éo Fo")
-    expect run_command("numbers three").stdout.lines().last() == " G:0 É:0 F:0"
-  })
+  wall = "lamp o 1A\ncontroller É\ncontroller F\ncontroller G\ndrawing:\nGo Éo Fo"
+  expect lightstrip(:numbers, wall).stdout.lines().last() == " G:0 É:0 F:0"
 }
 
 test "load lists each feed and supply" with scenarios {
-  with_wall(["CAoo-~B", " :", "Do*"], () => {
-    expect run_command("load wall") == printed("""
-      feed  at          load  lamps  numbers
-      A     11:2  0.192500 A      4  C:0-1 D:100-101
-      B     11:7     0.000 A      0  none
+  wall = sketch_of(["CAoo-~B", " :", "Do*"])
+  report = """
+    feed  at          load  lamps  numbers
+    A     11:2  0.192500 A      4  C:0-1 D:100-101
+    B     11:7     0.000 A      0  none
 
-      supply        load   rating  status
-      A       0.192500 A  0.200 A  0.007500 A to spare
-      B          0.000 A  0.120 A  0.120 A to spare
-      """)
-  })
+    supply        load   rating  status
+    A       0.192500 A  0.200 A  0.007500 A to spare
+    B          0.000 A  0.120 A  0.120 A to spare
+    """
+  expect lightstrip(:load, wall) == printed(report)
 }
 
 test "load reports overloads and unpowered lamps, and exits with 3" with scenarios {
-  with_wall(["Co~Booo~oo"], () => {
-    report = printed("""
-      feed  at       load  lamps  numbers
-      B     11:4  0.180 A      3  C:1-3
+  wall = sketch_of(["Co~Booo~oo"])
+  report = """
+    feed  at       load  lamps  numbers
+    B     11:4  0.180 A      3  C:1-3
 
-      supply     load   rating  status
-      A       0.000 A  0.200 A  0.200 A to spare
-      B       0.180 A  0.120 A  OVERLOADED by 0.060 A
+    supply     load   rating  status
+    A       0.000 A  0.200 A  0.200 A to spare
+    B       0.180 A  0.120 A  OVERLOADED by 0.060 A
 
-      UNPOWERED: 3 lamps, needing 0.180 A
-        C:0 at 11:2
-        C:4-5 at 11:9
-      """)
-    stderr = "lightstrip: wall: a lamp is unpowered or a supply is overloaded\n"
-    expect run_command("load wall") == CommandResult { ..report, exit_code: 3, stderr }
-  })
+    UNPOWERED: 3 lamps, needing 0.180 A
+      C:0 at 11:2
+      C:4-5 at 11:9
+    """
+  causes = "a lamp is unpowered or a supply is overloaded"
+  expect lightstrip(:load, wall) == faulty(report, causes)
 }
 
 test "a range of unpowered lamps doesn't run on into the next chain" with scenarios {
-  with_wall([], () => {
-    write_file("dark", "lamp o 1A\ncontroller C\ncontroller D from 2\ndrawing:\nCoo Doo")
-    report = printed("""
-      UNPOWERED: 4 lamps, needing 4.000 A
-        C:0-1 at 5:2
-        D:2-3 at 5:6
-      """)
-    stderr = "lightstrip: dark: a lamp is unpowered or a supply is overloaded\n"
-    expect run_command("load dark") == CommandResult { ..report, exit_code: 3, stderr }
-  })
+  wall = "lamp o 1A\ncontroller C\ncontroller D from 2\ndrawing:\nCoo Doo"
+  report = """
+    UNPOWERED: 4 lamps, needing 4.000 A
+      C:0-1 at 5:2
+      D:2-3 at 5:6
+    """
+  causes = "a lamp is unpowered or a supply is overloaded"
+  expect lightstrip(:load, wall) == faulty(report, causes)
 }
 
 test "load reports joined supplies, and exits with 3" with scenarios {
-  with_wall([], () => {
-    write_file(
-      "wall",
-      """
-        lamp o 60mA
-        supply A 120mA
-        supply B 60mA
-        controller C
-        drawing:
-        CAoooB
-        """,
-    )
-    report = printed("""
-      feed  at      load  lamps  numbers
-      A     6:2  0.120 A      2  C:0-1
-      B     6:6  0.060 A      1  C:2
+  wall = """
+    lamp o 60mA
+    supply A 120mA
+    supply B 60mA
+    controller C
+    drawing:
+    CAoooB
+    """
+  report = """
+    feed  at      load  lamps  numbers
+    A     6:2  0.120 A      2  C:0-1
+    B     6:6  0.060 A      1  C:2
 
-      supply     load   rating  status
-      A       0.120 A  0.120 A  0.000 A to spare
-      B       0.060 A  0.060 A  0.000 A to spare
+    supply     load   rating  status
+    A       0.120 A  0.120 A  0.000 A to spare
+    B       0.060 A  0.060 A  0.000 A to spare
 
-      JOINED: A at 6:2, B at 6:6
-      """)
-    stderr = "lightstrip: wall: supplies are joined\n"
-    expect run_command("load wall") == CommandResult { ..report, exit_code: 3, stderr }
-  })
+    JOINED: A at 6:2, B at 6:6
+    """
+  causes = "supplies are joined"
+  expect lightstrip(:load, wall) == faulty(report, causes)
 }
 
 test "load lists each joined stretch, after the other faults" with scenarios {
-  with_wall([], () => {
-    write_file(
-      "wall",
-      """
-        lamp o 60mA
-        supply A 1A
-        supply B 1A
-        supply F 100mA
-        controller C
-        drawing:
-               B
-               :
-        CAoAoooooFoo~oo
+  wall = """
+    lamp o 60mA
+    supply A 1A
+    supply B 1A
+    supply F 100mA
+    controller C
+    drawing:
+           B
+           :
+    CAoAoooooFoo~oo
 
-        F=A
-        """,
-    )
-    report = printed("""
-      feed  at       load  lamps  numbers
-      B     7:8   0.120 A      2  C:3-4
-      A     9:2   0.060 A      1  C:0
-      A     9:4   0.120 A      2  C:1-2
-      F     9:10  0.180 A      3  C:5-7
-      F     11:1  0.000 A      0  none
-      A     11:3  0.000 A      0  none
+    F=A
+    """
+  report = """
+    feed  at       load  lamps  numbers
+    B     7:8   0.120 A      2  C:3-4
+    A     9:2   0.060 A      1  C:0
+    A     9:4   0.120 A      2  C:1-2
+    F     9:10  0.180 A      3  C:5-7
+    F     11:1  0.000 A      0  none
+    A     11:3  0.000 A      0  none
 
-      supply     load   rating  status
-      A       0.180 A  1.000 A  0.820 A to spare
-      B       0.120 A  1.000 A  0.880 A to spare
-      F       0.180 A  0.100 A  OVERLOADED by 0.080 A
+    supply     load   rating  status
+    A       0.180 A  1.000 A  0.820 A to spare
+    B       0.120 A  1.000 A  0.880 A to spare
+    F       0.180 A  0.100 A  OVERLOADED by 0.080 A
 
-      UNPOWERED: 2 lamps, needing 0.120 A
-        C:8-9 at 9:14
+    UNPOWERED: 2 lamps, needing 0.120 A
+      C:8-9 at 9:14
 
-      JOINED: B at 7:8, A at 9:2, F at 9:10
-      JOINED: F at 11:1, A at 11:3
-      """)
-    stderr =
-      "lightstrip: wall: a lamp is unpowered or a supply is overloaded, and supplies are joined\n"
-    expect run_command("load wall") == CommandResult { ..report, exit_code: 3, stderr }
-  })
+    JOINED: B at 7:8, A at 9:2, F at 9:10
+    JOINED: F at 11:1, A at 11:3
+    """
+  causes = "a lamp is unpowered or a supply is overloaded, and supplies are joined"
+  expect lightstrip(:load, wall) == faulty(report, causes)
 }
 
 test "supplies that a controller, a crossing or a ~ parts aren't joined" with scenarios {
-  with_wall([], () => {
-    write_file(
-      "wall",
-      """
-        lamp o 60mA
-        supply A 1A
-        supply B 1A
-        controller C
-        drawing:
-                B
-                :
-        B=CAooA-#-o~Boo
-                :
-                B
-        """,
-    )
-    expect run_command("load wall") == printed("""
-      feed  at       load  lamps  numbers
-      B     6:9   0.000 A      0  none
-      B     8:1   0.000 A      0  none
-      A     8:4   0.060 A      1  C:0
-      A     8:7   0.120 A      2  C:1-2
-      B     8:13  0.120 A      2  C:3-4
-      B     10:9  0.000 A      0  none
+  wall = """
+    lamp o 60mA
+    supply A 1A
+    supply B 1A
+    controller C
+    drawing:
+            B
+            :
+    B=CAooA-#-o~Boo
+            :
+            B
+    """
+  report = """
+    feed  at       load  lamps  numbers
+    B     6:9   0.000 A      0  none
+    B     8:1   0.000 A      0  none
+    A     8:4   0.060 A      1  C:0
+    A     8:7   0.120 A      2  C:1-2
+    B     8:13  0.120 A      2  C:3-4
+    B     10:9  0.000 A      0  none
 
-      supply     load   rating  status
-      A       0.180 A  1.000 A  0.820 A to spare
-      B       0.120 A  1.000 A  0.880 A to spare
-      """)
-  })
+    supply     load   rating  status
+    A       0.180 A  1.000 A  0.820 A to spare
+    B       0.120 A  1.000 A  0.880 A to spare
+    """
+  expect lightstrip(:load, wall) == printed(report)
 }
 
 test "the other commands ignore joined supplies" with scenarios {
-  with_wall(["CAoooB"], () => {
-    write_file("unfed", sketch_of(["C-ooo-"]))
-    write_file("flag", "rgb")
-    command = each("numbers wall", "map wall", "paint wall flag")
-    expect run_command(command)
-      == CommandResult { stdout: run_command(command.replace("wall", "unfed")).stdout }
-  })
+  command = each(runner.Command.numbers, :map, :paint)
+  unfed = lightstrip(command, sketch_of(["C-ooo-"]), "rgb")
+  expect lightstrip(command, sketch_of(["CAoooB"]), "rgb")
+    == printed(unfed.stdout.trim_suffix("\n"))
 }
 
 test "map lists positions in wiring order" with scenarios {
-  with_wall(["Co-o", "   |", " o-o"], () => {
-    expect run_command("map wall") == printed("""
-      controller,number,x,y,line,column
-      C,0,0,0,11,2
-      C,1,1,0,11,4
-      C,2,1,1,13,4
-      C,3,0,1,13,2
-      """)
-  })
+  wall = sketch_of(["Co-o", "   |", " o-o"])
+  rows = """
+    controller,number,x,y,line,column
+    C,0,0,0,11,2
+    C,1,1,0,11,4
+    C,2,1,1,13,4
+    C,3,0,1,13,2
+    """
+  expect lightstrip(:map, wall) == printed(rows)
 }
 
 test "a controller's name can't break the CSV" with scenarios {
-  with_wall([], () => {
-    write_file("odd", "lamp o 1A\ncontroller ,\ndrawing:\n,o")
-    expect run_command("map odd").stdout.lines()[1] == `",",0,0,0,4,2`
-  })
+  wall = "lamp o 1A\ncontroller ,\ndrawing:\n,o"
+  expect lightstrip(:map, wall).stdout.lines()[1] == `",",0,0,0,4,2`
 }
 
 test "paint reverses a row whose strip runs backward" with scenarios {
-  with_wall(["C>oo+", "    |", "  oo<"], () => {
-    write_file("flag", "rg\nbw\n")
-    expect run_command("paint wall flag") == printed("""
-      controller,number,first,second,third
-      C,0,255,0,0
-      C,1,0,255,0
-      C,2,255,255,255
-      C,3,0,0,255
-      """)
-  })
+  wall = sketch_of(["C>oo+", "    |", "  oo<"])
+  flag = "rg\nbw\n"
+  rows = """
+    controller,number,first,second,third
+    C,0,255,0,0
+    C,1,0,255,0
+    C,2,255,255,255
+    C,3,0,0,255
+    """
+  expect lightstrip(:paint, wall, flag) == printed(rows)
 }
 
 test "a mistake in a picture names the picture's file" with scenarios {
-  with_wall(["Co"], () => {
-    write_file("flag", "color\npicture:\nr")
-    expect run_command("paint wall flag") == CommandResult {
-      exit_code: 1,
-      stderr: "lightstrip: flag:1:1: expected a line like 'color o ff8800'\n",
-    }
-  })
+  expect lightstrip(:paint, sketch_of(["Co"]), "color\npicture:\nr")
+    == refused("flag:1:1", "expected a line like 'color o ff8800'")
 }
 
 test "a picture of the wrong size prints no values" with scenarios {
-  with_wall(["Co"], () => {
-    write_file("flag", "rg")
-    sizes = "the picture is 2 wide and 1 high, but the lamps' grid is 1 wide and 1 high"
-    expect run_command("paint wall flag")
-      == CommandResult { exit_code: 1, stderr: "lightstrip: flag: {sizes}\n" }
-  })
+  expect lightstrip(:paint, sketch_of(["Co"]), "rg")
+    == refused("flag", "the picture is 2 wide and 1 high, but the lamps' grid is 1 wide and 1 high")
 }
 
 test "a wiring mistake prints its place, and no result" with scenarios {
-  with_wall(["Coo<oo"], () => {
-    expect run_command(each("numbers wall", "load wall", "drop wall", "map wall"))
-      == CommandResult {
-        exit_code: 1,
-        stderr: "lightstrip: wall:11:4: the signal enters this strip against its arrow\n",
-      }
-  })
+  expect lightstrip(each(runner.Command.all), sketch_of(["Coo<oo"]))
+    == refused("wall:11:4", "the signal enters this strip against its arrow")
 }
 
 test "every command refuses an arrow that checks nothing" with scenarios {
@@ -275,29 +235,24 @@ test "every command refuses an arrow that checks nothing" with scenarios {
     ("Cooo^", "11:5", aside),
     ("<--\n\nCoo  o", "13:6", "no controller's signal reaches this lamp"),
   )
-  with_wall([drawing], () => {
-    write_file("flag", "rrrr")
-    for command in ["numbers wall", "load wall", "drop wall", "map wall", "paint wall flag"] {
-      expect run_command(command)
-        == CommandResult { exit_code: 1, stderr: "lightstrip: wall:{place}: {message}\n" }
-    }
-  })
+  expect lightstrip(each(runner.Command.all), sketch_of([drawing]), "rrrr")
+    == refused("wall:{place}", message)
 }
 
 test "arrows may turn corners, and end a chain pointing straight on" with scenarios {
-  with_wall(["C>oov", "    |", " <oo<"], () => {
-    expect run_command("map wall") == printed("""
-      controller,number,x,y,line,column
-      C,0,0,0,11,3
-      C,1,1,0,11,4
-      C,2,1,1,13,4
-      C,3,0,1,13,3
-      """)
-  })
+  wall = sketch_of(["C>oov", "    |", " <oo<"])
+  rows = """
+    controller,number,x,y,line,column
+    C,0,0,0,11,3
+    C,1,1,0,11,4
+    C,2,1,1,13,4
+    C,3,0,1,13,3
+    """
+  expect lightstrip(:map, wall) == printed(rows)
 }
 
 test "a bad command line or an unreadable file exits with 2" with scenarios {
-  with_wall([], () => {
+  scenarios.run(main, autostart: false, () => {
     expect run_command("numbers").exit_code == 2
     expect run_command("numbers x")
       == CommandResult { exit_code: 2, stderr: "lightstrip: x: no such file or folder\n" }
@@ -307,41 +262,20 @@ test "a bad command line or an unreadable file exits with 2" with scenarios {
 }
 
 test "volts, resistances and limits don't change what the other commands print" with scenarios {
-  with_wall(["CAooo"], () => {
-    write_file("flag", "rgb")
-    command = each("numbers wall", "load wall", "map wall", "paint wall flag")
-    before = run_command(command)
-    declared = sketch_of(["CAooo"])
-      .replace("\nsupply A", "volts A 24V\nsupply A")
-      .replace("\ncontroller C", "limit o 1mA\ncontroller C")
-      .replace("\ndrawing:", "resistance o 100ohm\ndrawing:")
-    write_file("wall", declared)
-    expect run_command(command) == CommandResult { stdout: before.stdout }
-  })
+  command = each(runner.Command.all.filter(other => other is not :drop))
+  plain = sketch_of(["CAooo"])
+  declared = plain
+    .replace("\nsupply A", "volts A 24V\nsupply A")
+    .replace("\ncontroller C", "limit o 1mA\ncontroller C")
+    .replace("\ndrawing:", "resistance o 100ohm\ndrawing:")
+  before = lightstrip(command, plain, "rgb")
+  expect lightstrip(command, declared, "rgb") == printed(before.stdout.trim_suffix("\n"))
 }
 
 test "every command refuses a resistance for what carries no power" with scenarios {
-  with_wall([], () => {
-    write_file(
-      "wall",
-      "lamp o 60mA\nsupply A 1A\ncontroller C\nresistance -~ 10mohm\ndrawing:\nCAoooo",
-    )
-    write_file("flag", "rrrr")
-    expect run_command(
-      each("numbers wall", "load wall", "drop wall", "map wall", "paint wall flag")
-    ) == CommandResult { exit_code: 1, stderr: "lightstrip: wall:4:1: '~' carries no power\n" }
-  })
-}
-
-fn expect_drop(wall: Str, expected: CommandResult) {
-  with_wall([], () => {
-    write_file("wall", wall)
-    expect run_command("drop wall") == expected
-  })
-}
-
-fn faulty(lines: Str, causes: Str) -> CommandResult {
-  CommandResult { ..printed(lines), exit_code: 3, stderr: "lightstrip: wall: {causes}\n" }
+  wall = "lamp o 60mA\nsupply A 1A\ncontroller C\nresistance -~ 10mohm\ndrawing:\nCAoooo"
+  expect lightstrip(each(runner.Command.all), wall, "rrrr")
+    == refused("wall:4:1", "'~' carries no power")
 }
 
 test "drop passes a strip that's right at its limits" with scenarios {
@@ -371,7 +305,7 @@ test "drop passes a strip that's right at its limits" with scenarios {
 
     UNSURE: the wiring fed at 10:2 may share 0.480 A unevenly, lowest limit 0.240 A
     """
-  expect_drop(wall, printed(report))
+  expect lightstrip(:drop, wall) == printed(report)
 }
 
 test "drop takes the way with the fewest characters, whatever its resistance" with scenarios {
@@ -399,7 +333,7 @@ test "drop takes the way with the fewest characters, whatever its resistance" wi
     feed  at     lowest  lamp
     A     10:3  4.570 V  C:2
     """
-  expect_drop(wall, printed(report))
+  expect lightstrip(:drop, wall) == printed(report)
 }
 
 test "drop refuses a lamp that has no resistance" with scenarios {
@@ -414,14 +348,14 @@ test "drop refuses a lamp that has no resistance" with scenarios {
     drawing:
     CAooxx
     """
-  stderr = "lightstrip: wall:9:5: 'x' has no resistance, so add a line like 'resistance x 15mohm'\n"
-  expect_drop(wall, CommandResult { exit_code: 1, stderr })
+  expect lightstrip(:drop, wall)
+    == refused("wall:9:5", "'x' has no resistance, so add a line like 'resistance x 15mohm'")
 }
 
 test "drop adds nothing to load's report if no lamp is powered" with scenarios {
   wall = "lamp o 1A\ncontroller C\nvolts o 4V 5V\nresistance o 1ohm\nlimit o 0A\ndrawing:\nCo"
   report = "UNPOWERED: 1 lamp, needing 1.000 A\n  C:0 at 7:2"
-  expect_drop(wall, faulty(report, "a lamp is unpowered or a supply is overloaded"))
+  expect lightstrip(:drop, wall) == faulty(report, "a lamp is unpowered or a supply is overloaded")
 }
 
 test "drop reports lamps whose supply is too high, which dimming doesn't help" with scenarios {
@@ -438,7 +372,7 @@ test "drop reports lamps whose supply is too high, which dimming doesn't help" w
 
     HIGH: C:0-1 at 8:3
     """
-  expect_drop(wall, faulty(report, "a lamp's voltage is too high"))
+  expect lightstrip(:drop, wall) == faulty(report, "a lamp's voltage is too high")
 }
 
 test "drop lists low, high and hot, and how far to dim" with scenarios {
@@ -473,13 +407,8 @@ test "drop lists low, high and hot, and how far to dim" with scenarios {
     HOT: 11:3 carries 0.240 A, limit 0.200 A
     DIM TO: 83%
     """
-  expect_drop(
-    wall,
-    faulty(
-      report,
-      "a lamp's voltage is too low, and a lamp's voltage is too high, and the wiring runs hot",
-    ),
-  )
+  causes = "a lamp's voltage is too low, and a lamp's voltage is too high, and the wiring runs hot"
+  expect lightstrip(:drop, wall) == faulty(report, causes)
 }
 
 test "drop counts a feed's lead and copper cable" with scenarios {
@@ -512,7 +441,7 @@ test "drop counts a feed's lead and copper cable" with scenarios {
     HOT: 12:5 carries 5.000 A, limit 4.000 A
     DIM TO: 80%
     """
-  expect_drop(wall, faulty(report, "the wiring runs hot"))
+  expect lightstrip(:drop, wall) == faulty(report, "the wiring runs hot")
 }
 
 test "drop keeps load's faults, and a run of low lamps may span feeds" with scenarios {
@@ -549,31 +478,28 @@ test "drop keeps load's faults, and a run of low lamps may span feeds" with scen
     DIM TO: 58%
     """
   load_causes = "a lamp is unpowered or a supply is overloaded, and supplies are joined"
-  expect_drop(wall, faulty(report, "{load_causes}, and a lamp's voltage is too low"))
+  expect lightstrip(:drop, wall) == faulty(report, "{load_causes}, and a lamp's voltage is too low")
 }
 
 test "840 lamps that are fed at both ends pass load, but not drop" with scenarios {
   settings: [Str] = ["volts A 5V", "volts o 4.5V 5.5V", "resistance o 1mohm", "limit o 5A"]
   wall = helpers.sketch_with(settings, ["CA{"o".repeat(840)}A"]).replace("200mA", "60A")
-  with_wall([], () => {
-    write_file("wall", wall)
-    load = run_command("load wall")
-    expect load.exit_code == 0
-    report = """
-      {load.stdout}
-      feed  at       lowest  lamp
-      A     31:2    0.000 V  C:419
-      A     31:843  0.000 V  C:420
+  load = lightstrip(:load, wall)
+  expect load.exit_code == 0
+  report = """
+    {load.stdout}
+    feed  at       lowest  lamp
+    A     31:2    0.000 V  C:419
+    A     31:843  0.000 V  C:420
 
-      LOW: C:20-819 at 31:23
-      HOT: 31:3 carries 25.200 A, limit 5.000 A
-      HOT: 31:842 carries 25.200 A, limit 5.000 A
-      UNSURE: the wiring fed at 31:2 may share 50.400 A unevenly, lowest limit 5.000 A
-      DIM TO: 9%
-      """
-    expect run_command("drop wall")
-      == faulty(report, "a lamp's voltage is too low, and the wiring runs hot")
-  })
+    LOW: C:20-819 at 31:23
+    HOT: 31:3 carries 25.200 A, limit 5.000 A
+    HOT: 31:842 carries 25.200 A, limit 5.000 A
+    UNSURE: the wiring fed at 31:2 may share 50.400 A unevenly, lowest limit 5.000 A
+    DIM TO: 9%
+    """
+  expect lightstrip(:drop, wall)
+    == faulty(report, "a lamp's voltage is too low, and the wiring runs hot")
 }
 
 test "drop is unsure of a strip with two feeds, and still exits with 0" with scenarios {
@@ -603,7 +529,7 @@ test "drop is unsure of a strip with two feeds, and still exits with 0" with sce
 
     UNSURE: the wiring fed at 10:2 may share 5.000 A unevenly, lowest limit 3.000 A
     """
-  expect_drop(wall, printed(report))
+  expect lightstrip(:drop, wall) == printed(report)
 }
 
 test "drop is unsure of one feed's wiring if it has a loop" with scenarios {
@@ -634,7 +560,7 @@ test "drop is unsure of one feed's wiring if it has a loop" with scenarios {
 
     UNSURE: the wiring fed at 11:3 may share 3.000 A unevenly, lowest limit 1.000 A
     """
-  expect_drop(wall, printed(report))
+  expect lightstrip(:drop, wall) == printed(report)
 }
 
 test "drop is sure of lamps that add up to the limit, and of a cable that crosses itself"
@@ -669,7 +595,7 @@ test "drop is sure of lamps that add up to the limit, and of a cable that crosse
     A     12:6  4.999 V  C:2
     A     12:8  4.994 V  C:5
     """
-  expect_drop(wall, printed(report))
+  expect lightstrip(:drop, wall) == printed(report)
 }
 
 test "UNSURE lines follow their first feeds' order, between HOT and DIM TO" with scenarios {
@@ -709,7 +635,7 @@ test "UNSURE lines follow their first feeds' order, between HOT and DIM TO" with
     UNSURE: the wiring fed at 12:2 may share 8.000 A unevenly, lowest limit 3.000 A
     DIM TO: 75%
     """
-  expect_drop(wall, faulty(report, "the wiring runs hot"))
+  expect lightstrip(:drop, wall) == faulty(report, "the wiring runs hot")
 }
 
 test "DIM TO brings a supply within its rating too" with scenarios {
@@ -737,10 +663,8 @@ test "DIM TO brings a supply within its rating too" with scenarios {
     HOT: 9:3 carries 4.000 A, limit 3.000 A
     DIM TO: 25%
     """
-  expect_drop(
-    wall,
-    faulty(report, "a lamp is unpowered or a supply is overloaded, and the wiring runs hot"),
-  )
+  causes = "a lamp is unpowered or a supply is overloaded, and the wiring runs hot"
+  expect lightstrip(:drop, wall) == faulty(report, causes)
 }
 
 test "DIM TO appears for overloads alone, and leaves out unpowered lamps" with scenarios {
@@ -775,16 +699,7 @@ test "DIM TO appears for overloads alone, and leaves out unpowered lamps" with s
 
     DIM TO: 66%
     """
-  expect_drop(wall, faulty(report, "a lamp is unpowered or a supply is overloaded"))
-}
-
-// Runs a command on a sketch with lamp o, supply A and controller C, and these lines from line 4.
-fn expect_commented(command: Str, lines: Str, expected: CommandResult) {
-  with_wall([], () => {
-    write_file("wall", "lamp o 60mA GRB\nsupply A 1A\ncontroller C\n{lines}\n")
-    write_file("flag", "rg\nb.\n")
-    expect run_command(command) == expected
-  })
+  expect lightstrip(:drop, wall) == faulty(report, "a lamp is unpowered or a supply is overloaded")
 }
 
 test "numbers ignores the comments beside a staircase" with scenarios {
@@ -802,7 +717,7 @@ test "numbers ignores the comments beside a staircase" with scenarios {
      7 6 5 4
      0 1 2 3
     """
-  expect_commented("numbers wall", lines, printed(report))
+  expect lightstrip(:numbers, below_legend(lines)) == printed(report)
 }
 
 test "load counts no lamp or feed that's in a comment" with scenarios {
@@ -814,7 +729,7 @@ test "load counts no lamp or feed that's in a comment" with scenarios {
     supply     load   rating  status
     A       0.240 A  1.000 A  0.760 A to spare
     """
-  expect_commented("load wall", lines, printed(report))
+  expect lightstrip(:load, below_legend(lines)) == printed(report)
 }
 
 test "map counts a comment's line in its places" with scenarios {
@@ -825,7 +740,7 @@ test "map counts a comment's line in its places" with scenarios {
     C,1,1,0,6,4
     C,2,2,0,6,5
     """
-  expect_commented("map wall", lines, printed(rows))
+  expect lightstrip(:map, below_legend(lines)) == printed(rows)
 }
 
 test "drop takes no feed or limit from a comment" with scenarios {
@@ -850,7 +765,7 @@ test "drop takes no feed or limit from a comment" with scenarios {
     LOW: C:2-3 at 9:5
     DIM TO: 83%
     """
-  expect_commented("drop wall", lines, faulty(report, "a lamp's voltage is too low"))
+  expect lightstrip(:drop, below_legend(lines)) == faulty(report, "a lamp's voltage is too low")
 }
 
 test "paint needs no color for a lamp that's in a comment" with scenarios {
@@ -867,23 +782,22 @@ test "paint needs no color for a lamp that's in a comment" with scenarios {
     C,2,0,0,0
     C,3,0,0,255
     """
-  expect_commented("paint wall flag", lines, printed(rows))
+  expect lightstrip(:paint, below_legend(lines), "rg\nb.\n") == printed(rows)
 }
 
 test "a line with only a comment parts the wiring" with scenarios {
   lines = "drawing:\nC>oo+\n//  |\n  ooo"
-  stderr = "lightstrip: wall:7:3: no controller's signal reaches this lamp\n"
-  expect_commented("numbers wall", lines, CommandResult { exit_code: 1, stderr })
+  expect lightstrip(:numbers, below_legend(lines))
+    == refused("wall:7:3", "no controller's signal reaches this lamp")
 }
 
 test "a single slash starts no comment" with scenarios {
   lines = "drawing:\nCAoooo / shelf // one slash"
-  stderr = "lightstrip: wall:5:8: '/' isn't wiring, and hasn't been declared\n"
-  expect_commented("load wall", lines, CommandResult { exit_code: 1, stderr })
+  expect lightstrip(:load, below_legend(lines))
+    == refused("wall:5:8", "'/' isn't wiring, and hasn't been declared")
 }
 
 test "every command refuses a row of slash lamps, and doesn't leave it out" with scenarios {
-  command = each("numbers wall", "load wall", "drop wall", "map wall", "paint wall flag")
   lines = """
     lamp / 60mA
     drawing:
@@ -891,38 +805,29 @@ test "every command refuses a row of slash lamps, and doesn't leave it out" with
         |
       //+
     """
-  stderr = "lightstrip: wall:4:1: '/' is kept for comments, so choose another character\n"
-  expect_commented(command, lines, CommandResult { exit_code: 1, stderr })
+  expect lightstrip(each(runner.Command.all), below_legend(lines))
+    == refused("wall:4:1", "'/' is kept for comments, so choose another character")
 }
 
 test "every command refuses a slash as a lamp, so a typo can't turn lamps into a comment"
     with scenarios {
-  command = each("numbers wall", "load wall", "drop wall", "map wall", "paint wall flag")
   wall = "lamp o 60mA\nlamp / 60mA\nsupply A 100mA\ncontroller C\ndrawing:\nCAo//oo0oo\n"
-  stderr = "lightstrip: wall:2:1: '/' is kept for comments, so choose another character\n"
-  scenarios.run(main, autostart: false, files: [("wall", wall), ("flag", "r")], () => {
-    expect run_command(command) == CommandResult { exit_code: 1, stderr }
-  })
+  expect lightstrip(each(runner.Command.all), wall)
+    == refused("wall:2:1", "'/' is kept for comments, so choose another character")
 }
 
-const swallowed = "this comment goes on after a carriage return, so end its line with LF or CR LF"
-
 test "every command refuses a comment that would swallow rows or a limit" with scenarios {
-  command = each("numbers wall", "load wall", "drop wall", "map wall", "paint wall flag")
   (lines, place) = each(
     ("drawing:\nCAoo+ // top\r    |\r oooo\r", "5:7"),
     ("// thin strip\rlimit o 1mA\ndrawing:\nCAoo", "4:1"),
   )
-  stderr = "lightstrip: wall:{place}: {swallowed}\n"
-  expect_commented(command, lines, CommandResult { exit_code: 1, stderr })
+  expect lightstrip(each(runner.Command.all), below_legend(lines))
+    == refused("wall:{place}", swallowed)
 }
 
 test "paint refuses a comment that would swallow a color" with scenarios {
-  with_wall(["Co"], () => {
-    write_file("flag", "// dusk\rcolor r 100000\npicture:\nr")
-    expect run_command("paint wall flag")
-      == CommandResult { exit_code: 1, stderr: "lightstrip: flag:1:1: {swallowed}\n" }
-  })
+  flag = "// dusk\rcolor r 100000\npicture:\nr"
+  expect lightstrip(:paint, sketch_of(["Co"]), flag) == refused("flag:1:1", swallowed)
 }
 
 test "a current may have a sign, an exponent or more zeros" with scenarios {
@@ -943,30 +848,19 @@ test "a current may have a sign, an exponent or more zeros" with scenarios {
     A       0.132500 A  1.000 A  0.867500 A to spare
     B          0.000 A  2.000 A  2.000 A to spare
     """
-  with_wall([], () => {
-    write_file("wall", wall)
-    expect run_command("load wall") == printed(report)
-  })
+  expect lightstrip(:load, wall) == printed(report)
 }
 
 test "a bad setting is named before a mistake in the drawing" with scenarios {
   wall = "lamp o 1A\nvolts A +5V\nsupply A 1A\ncontroller C\ndrawing:\nCAo0o\n"
   message = "'+5V' isn't a number from 0 to 10000 with at most three decimals, followed by V"
-  with_wall([], () => {
-    write_file("wall", wall)
-    expect run_command("map wall")
-      == CommandResult { exit_code: 1, stderr: "lightstrip: wall:2:1: {message}\n" }
-  })
+  expect lightstrip(:map, wall) == refused("wall:2:1", message)
 }
 
 test "an unknown first word is named before a bad setting above it" with scenarios {
   wall = "volts A +5V\nlamp o 1A\nsupply A 1A\nbulb x 1A\ncontroller C\ndrawing:\nCAo0o\n"
   message = "expected 'lamp', 'supply', 'controller', 'volts', 'resistance', 'limit' or 'drawing:'"
-  with_wall([], () => {
-    write_file("wall", wall)
-    expect run_command("map wall")
-      == CommandResult { exit_code: 1, stderr: "lightstrip: wall:4:1: {message}\n" }
-  })
+  expect lightstrip(:map, wall) == refused("wall:4:1", message)
 }
 
 test "numbers lists chains as they're drawn, and pads to the widest label" with scenarios {
@@ -990,10 +884,7 @@ test "numbers lists chains as they're drawn, and pads to the widest label" with 
      D:101 D:100        D:99
        C:0   C:1   C:2
     """
-  with_wall([], () => {
-    write_file("wall", wall)
-    expect run_command("numbers wall") == printed(report)
-  })
+  expect lightstrip(:numbers, wall) == printed(report)
 }
 
 test "paint takes a row that begins with slashes, and each lamp's channel order" with scenarios {
@@ -1006,19 +897,12 @@ test "paint takes a row that begins with slashes, and each lamp's channel order"
     C,2,0,255,0
     C,3,0,0,16
     """
-  with_wall([], () => {
-    write_file("wall", wall)
-    write_file("flag", flag)
-    expect run_command("paint wall flag") == printed(rows)
-  })
+  expect lightstrip(:paint, wall, flag) == printed(rows)
 }
 
 test "paint refuses a comment that would swallow the picture's heading" with scenarios {
-  with_wall(["Co"], () => {
-    write_file("flag", "color o ff8800\n// dusk\rpicture:\no\n")
-    expect run_command("paint wall flag")
-      == CommandResult { exit_code: 1, stderr: "lightstrip: flag:2:1: {swallowed}\n" }
-  })
+  flag = "color o ff8800\n// dusk\rpicture:\no\n"
+  expect lightstrip(:paint, sketch_of(["Co"]), flag) == refused("flag:2:1", swallowed)
 }
 
 test "each stretch is judged by itself, whether it's joined, looped or unfed" with scenarios {
@@ -1063,7 +947,7 @@ test "each stretch is judged by itself, whether it's joined, looped or unfed" wi
     UNSURE: the wiring fed at 11:8 may share 2.000 A unevenly, lowest limit 1.000 A
     """
   causes = "a lamp is unpowered or a supply is overloaded, and supplies are joined"
-  expect_drop(wall, faulty(report, causes))
+  expect lightstrip(:drop, wall) == faulty(report, causes)
 }
 
 test "HOT names one character for a feed, and DIM TO allows for the others" with scenarios {
@@ -1092,5 +976,5 @@ test "HOT names one character for a feed, and DIM TO allows for the others" with
     HOT: 10:2 carries 10.000 A, limit 7.000 A
     DIM TO: 25%
     """
-  expect_drop(wall, faulty(report, "the wiring runs hot"))
+  expect lightstrip(:drop, wall) == faulty(report, "the wiring runs hot")
 }
