@@ -1,26 +1,32 @@
 // What the tests of several modules share.
 import ./source { Mistake }
 
+const header = """
+  lamp o 60mA
+  lamp * 12.5mA GRB
+
+  supply A 200mA
+  supply B 120mA
+
+  controller C
+  controller D from 100
+
+  drawing:
+  """
+
+// The line that `sketch_of` puts its first row on.
+pub const first_row_line = header.lines().size + 1
+
+// Settings are padded to this many lines, so that adding one to a test moves none of its places.
+const lines_for_settings = 20
+
 // Makes a sketch whose drawing begins on line 11, so that "12:3" is its row 2 and column 3.
-pub fn sketch_of(rows: [Str]) -> Text {
-  header = """
-    lamp o 60mA
-    lamp * 12.5mA GRB
-
-    supply A 200mA
-    supply B 120mA
-
-    controller C
-    controller D from 100
-
-    drawing:
-    """
-  "{header}\n{rows.join("\n")}\n"
-}
+pub fn sketch_of(rows: [Str]) -> Text { "{header}\n{rows.join("\n")}\n" }
 
 // Makes a sketch like `sketch_of`'s, with these settings too. Its drawing begins on line 31.
 pub fn sketch_with(settings: [Str], rows: [Str]) -> Text {
-  "{settings.map(line => "{line}\n").join("")}{"\n".repeat(20 - settings.size)}{sketch_of(rows)}"
+  padding = "\n".repeat(lines_for_settings - settings.size)
+  "{settings.map(line => "{line}\n").join("")}{padding}{sketch_of(rows)}"
 }
 
 // Returns the place and the message of the mistake that `attempt` fails with.

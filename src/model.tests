@@ -1,11 +1,11 @@
 // Lays random strips as an installer would, draws them, and checks that the program reads the
 // drawing back as what was laid. The model never looks at the drawing.
 import random
-import server/scenarios { CommandResult, run_command, write_file }
-import ./helpers { refusal, sketch_of }
+import server/scenarios { CommandResult }
+import ./commands/runner { lightstrip }
+import ./helpers { first_row_line, refusal, sketch_of }
 import ./layout { Layout }
 import ./loads { Loads }
-import ./main
 import ./paint
 import ./picture
 import ./power_circuit { PowerCircuit }
@@ -57,6 +57,7 @@ data Wall {
   power: List<(Node, Node)> = [],
   arrows: List<(Cell, Heading)> = [],
   ends: List<Cell> = [],
+  settings: List<Text> = [],         // These lines come first in the sketch.
   comments: Map<Int, Text> = Map(),  // By row. Each includes its "//", and any gap before that.
 }
 
@@ -144,7 +145,17 @@ fn Wall.drawn(self) -> Text {
     if @comments.get(row) is some(comment) { rows[row] = rows[row].trim_end() + comment }
   }
 
-  sketch_of([rows.join("\n")])
+  @settings.map(line => "{line}\n").join("") + sketch_of([rows.join("\n")])
+}
+
+// Returns the line and the column at which `drawn` puts a cell.
+fn Wall.line_and_column(self, cell: Cell) -> (Int, Int) {
+  (@settings.size + first_row_line + cell.0, cell.1 + 1)
+}
+
+fn Wall.place_of(self, cell: Cell) -> Text {
+  (line, column) = @line_and_column(cell)
+  "{line}:{column}"
 }
 
 fn Wall.nearest_feed(self, lamp: Laid) -> Cell? {
@@ -158,7 +169,7 @@ fn Wall.nearest_feed(self, lamp: Laid) -> Cell? {
 }
 
 // Returns all that these links connect to a node, itself included.
-fn stretch_of(links: [(Node, Node)], start: Node) -> Set<Node> {
+fn connected_to(links: [(Node, Node)], start: Node) -> Set<Node> {
   var within = Set.of([start])
   loop {
     outward = links.filter(((from, to)) => within.has(from) != within.has(to))
@@ -167,20 +178,25 @@ fn stretch_of(links: [(Node, Node)], start: Node) -> Set<Node> {
   }
 }
 
-// Lists the feeds that power can reach from this one, itself included, in reading order.
-fn Wall.feeds_wired_to(self, feed: Cell) -> List<Cell> {
-  within = stretch_of(@power, Node { cell: feed })
-  @feeds.filter(cell => within.has(Node { cell })).sorted()
+// Power wiring that's all connected, and its feeds in reading order.
+data Stretch { nodes: Set<Node>, feeds: List<Cell> }
+
+// Lists the stretches that have a feed, in the order of their first feeds.
+fn stretches(wall: Wall) -> List<Stretch> {
+  wall.feeds.sorted().filter_map(first => {
+    nodes = connected_to(wall.power, Node { cell: first })
+    feeds = wall.feeds.filter(cell => nodes.has(Node { cell })).sorted()
+    if feeds[0] == first { Stretch { nodes, feeds } } else { none }
+  })
 }
 
 // A wall has only two supplies, so a line names a stretch's first feed and the first of the
 // other's.
 fn Wall.joined_lines(self) -> List<Text> {
-  @feeds.sorted().filter_map(first => {
-    wired = @feeds_wired_to(first)
-    if wired[0] != first { return none }
-    other = try wired.first_where(feed => @symbols[feed] != @symbols[first])
-    "JOINED: {@symbols[first]} at {place_of(first)}, {@symbols[other]} at {place_of(other)}"
+  stretches(self).filter_map(stretch => {
+    first = stretch.feeds[0]
+    other = try stretch.feeds.first_where(feed => @symbols[feed] != @symbols[first])
+    "JOINED: {@symbols[first]} at {@place_of(first)}, {@symbols[other]} at {@place_of(other)}"
   })
 }
 
@@ -196,10 +212,11 @@ fn check_map(wall: Wall) {
   var expected = "controller,number,x,y,line,column\n"
   for lamp in lamps {
     (x, y) = position_among(lamps, lamp.cell)
-    expected.add("{lamp.controller},{lamp.number},{x},{y},{lamp.cell.0 + 11},{lamp.cell.1 + 1}\n")
+    (line, column) = wall.line_and_column(lamp.cell)
+    expected.add("{lamp.controller},{lamp.number},{x},{y},{line},{column}\n")
   }
 
-  expect run_command("map wall") == CommandResult { stdout: expected }
+  expect lightstrip(:map, wall.drawn()) == CommandResult { stdout: expected }
 }
 
 fn check_feeds(wall: Wall) {
@@ -243,8 +260,8 @@ fn check_paint(wall: Wall) {
     expected.add("{lamp.controller},{lamp.number},{values}\n")
   }
 
-  write_file("picture", "{colors}picture:\n{rows}")
-  expect run_command("paint wall picture") == CommandResult { stdout: expected }
+  flag = "{colors}picture:\n{rows}"
+  expect lightstrip(:paint, wall.drawn(), flag) == CommandResult { stdout: expected }
 }
 
 fn check_numbers(wall: Wall) {
@@ -265,9 +282,9 @@ fn check_numbers(wall: Wall) {
 
   var expected = "The grid is {width} wide and {height} high.\n"
   for row in rows { expected.add("{row.join("").trim_end()}\n") }
-  printed = run_command("numbers wall")
-  expect printed.exit_code == 0
-  expect printed.stdout.cut_text("\n\n").1 == expected
+  answer = lightstrip(:numbers, wall.drawn())
+  expect answer.exit_code == 0
+  expect answer.stdout.cut_text("\n\n").1 == expected
 }
 
 // Compares the words of each line, since main.tests covers how they're lined up.
@@ -278,7 +295,7 @@ fn check_load(wall: Wall) {
   for feed in wall.feeds.sorted() {
     (supply, lamps) = (wall.symbols[feed], charged.get(feed) else [])
     numbers = if lamps.is_empty() { "none" } else { ranges(lamps).map(range => range.1).join(" ") }
-    expected.push("{supply} {place_of(feed)} {amps(draw(lamps))} {lamps.size} {numbers}")
+    expected.push("{supply} {wall.place_of(feed)} {amps(draw(lamps))} {lamps.size} {numbers}")
     by_supply.get_or_insert(supply, 0) += draw(lamps)
   }
 
@@ -298,7 +315,7 @@ fn check_load(wall: Wall) {
 
   if charged.get(none) is some(lamps) {
     expected.push("UNPOWERED: {lamps.size.with_noun("lamp", "lamps")}, needing {amps(draw(lamps))}")
-    for (start, label) in ranges(lamps) { expected.push("{label} at {place_of(start)}") }
+    for (start, label) in ranges(lamps) { expected.push("{label} at {wall.place_of(start)}") }
     exit_code = 3
   }
 
@@ -307,14 +324,13 @@ fn check_load(wall: Wall) {
     exit_code = 3
   }
 
-  printed = run_command("load wall")
-  lines = printed.stdout.lines().filter(line => not line.is_blank())
+  answer = lightstrip(:load, wall.drawn())
+  lines = answer.stdout.lines().filter(line => not line.is_blank())
   expect lines.map(line => line.words().list().join(" ")) == expected
-  expect printed.exit_code == exit_code
+  expect answer.exit_code == exit_code
 }
 
 fn draw(lamps: [Laid]) -> Int { lamps.sum(lamp => lamp.fitting.microamps) }
-fn place_of(cell: Cell) -> Text { "{cell.0 + 11}:{cell.1 + 1}" }
 
 fn amps(microamps: Int) -> Text {
   "{microamps / 1_000_000}.{(microamps % 1_000_000).zero_pad(6).trim_suffix("000")} A"
@@ -332,12 +348,10 @@ fn ranges(lamps: [Laid]) -> List<(Cell, Text)> {
 }
 
 fn check_commands(wall: Wall) {
-  scenarios.run(main.main, autostart: false, files: [("wall", wall.drawn())], () => {
-    check_numbers(wall)
-    check_load(wall)
-    check_map(wall)
-    check_paint(wall)
-  })
+  check_numbers(wall)
+  check_load(wall)
+  check_map(wall)
+  check_paint(wall)
 }
 
 test "each command prints what was laid" (job: Job) with scenarios { check_commands(wall_of(job)) }
@@ -389,7 +403,7 @@ test "turning any one arrow around is refused at that arrow" (job: Job, choice: 
   (cell, heading) = wall.arrows[Int(choice) % wall.arrows.size]
   wall.symbols[cell] = heading.backward
   expect refusal(() => Layout.of(sketch.parse(wall.drawn())))
-    == "{place_of(cell)}: the signal enters this strip against its arrow"
+    == "{wall.place_of(cell)}: the signal enters this strip against its arrow"
 }
 
 fn Wall.is_free(self, cell: Cell, neighbors: Int) -> Bool {
@@ -408,7 +422,7 @@ test "an arrow that touches no strip is refused" (job: Job, heading: Heading, sp
   cell = (Int(spot) / wall_size % wall_size, Int(spot) % wall_size)
   if not wall.is_free(cell, neighbors: 0) { return }
   expect refusal_with_arrow(wall, cell, heading)
-    == "{place_of(cell)}: no controller's signal reaches this arrow (draw it in line with its strip)"
+    == "{wall.place_of(cell)}: no controller's signal reaches this arrow (draw it in line with its strip)"
 }
 
 test "an arrow that's added to a strip's end has to point away from it" (
@@ -424,9 +438,9 @@ test "an arrow that's added to a strip's end has to point away from it" (
         == if heading == side {
           "accepted"
         } else if heading.arrow == side.backward {
-          "{place_of(cell)}: the signal enters this strip against its arrow"
+          "{wall.place_of(cell)}: the signal enters this strip against its arrow"
         } else {
-          "{place_of(cell)}: this arrow ends a chain, so it must point the way that the signal runs"
+          "{wall.place_of(cell)}: this arrow ends a chain, so it must point the way that the signal runs"
         }
     }
   }
@@ -492,18 +506,14 @@ fn random_electrics(seed: Int) -> Electrics {
 fn pick(edit rng: random.Rng, values: [Int]) -> Int { values[rng.below(values.size)] }
 fn thousandths(number: Int) -> Text { "{number / 1000}.{(number % 1000).zero_pad(3)}" }
 
-// Fills exactly 100 lines.
-fn Electrics.declared(self) -> Text {
-  lines = @volts.map((symbol, volts) => "volts {symbol} {thousandths(volts)}V")
+fn Electrics.lines(self) -> List<Text> {
+  @volts.map((symbol, volts) => "volts {symbol} {thousandths(volts)}V")
     + @ranges.map(
       (symbol, (least, most)) => "volts {symbol} {thousandths(least)}V {thousandths(most)}V"
     )
     + @resistances.map((symbol, ohms) => "resistance {symbol} {thousandths(ohms)}mohm")
     + @limits.map((symbol, limit) => "limit {symbol} {thousandths(limit)}mA")
-  lines.join("\n") + "\n".repeat(101 - lines.size)
 }
-
-fn place_below_electrics(cell: Cell) -> Text { place_of((cell.0 + 100, cell.1)) }
 
 // Steps back from a lamp to one feed, taking no notice of any other feed.
 fn Wall.way(self, feed: Cell, lamp: Cell) -> List<Node> {
@@ -535,7 +545,7 @@ fn Wall.fed_lamps(self) -> List<Fed> {
   })
 }
 
-data Circuit { symbols: Map<Cell, Char>, electrics: Electrics, lamps: List<Fed> }
+data Circuit { wall: Wall, electrics: Electrics, lamps: List<Fed> }
 
 fn Circuit.carried(self, node: Node) -> Int {
   @lamps.sum(fed => if fed.way.has(node) { fed.lamp.fitting.microamps } else { 0 })
@@ -545,8 +555,8 @@ fn Circuit.carried(self, node: Node) -> Int {
 const millivolt = 100_000_000_000
 
 fn Circuit.voltage(self, fed: Fed, percentage: Int) -> Int {
-  @electrics.volts[@symbols[fed.feed]] * millivolt - fed.way.sum(node => {
-    (@electrics.resistances.get(@symbols[node.cell]) else 0) * @carried(node) * percentage
+  @electrics.volts[@wall.symbols[fed.feed]] * millivolt - fed.way.sum(node => {
+    (@electrics.resistances.get(@wall.symbols[node.cell]) else 0) * @carried(node) * percentage
   })
 }
 
@@ -555,17 +565,17 @@ fn Circuit.is_low(self, fed: Fed, percentage: Int) -> Bool {
 }
 
 fn Circuit.is_high(self, fed: Fed) -> Bool {
-  @electrics.volts[@symbols[fed.feed]] > @electrics.ranges[fed.lamp.fitting.symbol].1
+  @electrics.volts[@wall.symbols[fed.feed]] > @electrics.ranges[fed.lamp.fitting.symbol].1
 }
 
 fn Circuit.is_hot(self, node: Node, percentage: Int) -> Bool {
-  limit = @electrics.limits.get(@symbols[node.cell]) else return false
+  limit = @electrics.limits.get(@wall.symbols[node.cell]) else return false
   @carried(node) * percentage > limit * 100
 }
 
 fn Circuit.is_overloaded(self, percentage: Int) -> Bool {
   supply_ratings.any(((supply, rating)) => {
-    charged = @lamps.filter(fed => @symbols[fed.feed] == supply).map(fed => fed.lamp)
+    charged = @lamps.filter(fed => @wall.symbols[fed.feed] == supply).map(fed => fed.lamp)
     draw(charged) * percentage > rating * 100
   })
 }
@@ -583,47 +593,43 @@ fn Circuit.lowest_lines(self) -> List<Text> {
   @by_feed().map(lamps => {
     fed = lamps.sorted_by(each => @voltage(each, 100))[0]
     volts = thousandths(max(@voltage(fed, 100), 0) / millivolt)
-    feed = "{@symbols[fed.feed]} {place_below_electrics(fed.feed)}"
+    feed = "{@wall.symbols[fed.feed]} {@wall.place_of(fed.feed)}"
     "{feed} {volts} V {fed.lamp.controller}:{fed.lamp.number}"
   })
 }
 
-fn run_lines(fault: Str, lamps: [Fed]) -> List<Text> {
+fn Circuit.run_lines(self, fault: Str, lamps: [Fed]) -> List<Text> {
   ranges(lamps.map(fed => fed.lamp))
-    .map(((start, label)) => "{fault}: {label} at {place_below_electrics(start)}")
+    .map(((start, label)) => "{fault}: {label} at {@wall.place_of(start)}")
 }
 
 // There's a loop if some link can be cut, and leave its two ends connected.
 fn has_loop(links: [(Node, Node)]) -> Bool {
-  links.any(cut => stretch_of(links.filter(link => link != cut), cut.0).has(cut.1))
+  links.any(cut => connected_to(links.filter(link => link != cut), cut.0).has(cut.1))
 }
 
 fn Wall.unsure_lines(self, electrics: Electrics) -> List<Text> {
-  @feeds.sorted().filter_map(first => {
-    wired = @feeds_wired_to(first)
-    if wired[0] != first { return none }
-    stretch = stretch_of(@power, Node { cell: first })
-    total = draw(@lamps().filter(lamp => stretch.has(Node { cell: lamp.cell })))
-    limit = try stretch.filter_map(node => electrics.limits.get(@symbols[node.cell])).min()
+  stretches(self).filter_map(stretch => {
+    total = draw(@lamps().filter(lamp => stretch.nodes.has(Node { cell: lamp.cell })))
+    limit = try stretch.nodes.filter_map(node => electrics.limits.get(@symbols[node.cell])).min()
     if total <= limit { return none }
-    if wired.size == 1 and not has_loop(@power.filter(link => stretch.has(link.0))) { return none }
-    place = place_below_electrics(first)
+    links = @power.filter(link => stretch.nodes.has(link.0))
+    if stretch.feeds.size == 1 and not has_loop(links) { return none }
+    place = @place_of(stretch.feeds[0])
     "UNSURE: the wiring fed at {place} may share {amps(total)} unevenly, lowest limit {amps(limit)}"
   })
 }
 
 fn Circuit.fault_lines(self) -> List<Text> {
-  var lines = run_lines("LOW", @lamps.filter(fed => @is_low(fed, 100)))
-    + run_lines("HIGH", @lamps.filter(fed => @is_high(fed)))
+  var lines = @run_lines("LOW", @lamps.filter(fed => @is_low(fed, 100)))
+    + @run_lines("HIGH", @lamps.filter(fed => @is_high(fed)))
   for lamps in @by_feed() {
     hot = lamps.flat_map(fed => fed.way).filter(node => @is_hot(node, 100)).map(node => {
-      limit = @electrics.limits[@symbols[node.cell]]
+      limit = @electrics.limits[@wall.symbols[node.cell]]
       (limit - @carried(node), node.cell, "carries {amps(@carried(node))}, limit {amps(limit)}")
     })
 
-    if hot.min() is some((_, cell, text)) {
-      lines.push("HOT: {place_below_electrics(cell)} {text}")
-    }
+    if hot.min() is some((_, cell, text)) { lines.push("HOT: {@wall.place_of(cell)} {text}") }
   }
 
   lines
@@ -637,21 +643,19 @@ fn Circuit.dimming_lines(self) -> List<Text> {
 }
 
 // Checks what `drop` adds to `load`'s report, and returns the last section.
-fn check_drop(wall: Wall, electrics: Electrics) -> List<Text> {
-  circuit = Circuit { symbols: wall.symbols, electrics, lamps: wall.fed_lamps() }
+fn check_drop(bare: Wall, electrics: Electrics) -> List<Text> {
+  wall = Wall { ..bare, settings: electrics.lines() }
+  circuit = Circuit { wall, electrics, lamps: wall.fed_lamps() }
   (lowest, faults) = (circuit.lowest_lines(), circuit.fault_lines())
   findings = faults + wall.unsure_lines(electrics) + circuit.dimming_lines()
   var expected = List<Text>()
   if not lowest.is_empty() { expected = ["", "feed at lowest lamp"] + lowest }
   if not findings.is_empty() { expected += [""] + findings }
-  text = electrics.declared() + wall.drawn()
-  scenarios.run(main.main, autostart: false, files: [("wall", text)], () => {
-    (load, printed) = (run_command("load wall"), run_command("drop wall"))
-    expect printed.stdout.starts_with(load.stdout)
-    added = printed.stdout.trim_prefix(load.stdout).lines()
-    expect added.map(line => line.words().list().join(" ")) == expected
-    expect printed.exit_code == if faults.is_empty() { load.exit_code } else { 3 }
-  })
+  (load, answer) = (lightstrip(:load, wall.drawn()), lightstrip(:drop, wall.drawn()))
+  expect answer.stdout.starts_with(load.stdout)
+  added = answer.stdout.trim_prefix(load.stdout).lines()
+  expect added.map(line => line.words().list().join(" ")) == expected
+  expect answer.exit_code == if faults.is_empty() { load.exit_code } else { 3 }
 
   findings
 }
@@ -673,10 +677,7 @@ test "drop agrees on crowded walls, with and without each kind of fault" with sc
 
 // Leaves each stretch just its first feed, so that only a loop gives the power a second way.
 fn with_lone_feeds(wall: Wall) -> Wall {
-  var thinned = Wall {
-    ..wall,
-    feeds: wall.feeds.filter(feed => wall.feeds_wired_to(feed)[0] == feed),
-  }
+  var thinned = Wall { ..wall, feeds: stretches(wall).map(stretch => stretch.feeds[0]) }
 
   for feed in wall.feeds {
     if not thinned.feeds.has(feed) { thinned.symbols[feed] = '+' }

@@ -1,4 +1,4 @@
-import ./helpers { sketch_of }
+import ./helpers { first_row_line, sketch_of }
 
 fn ways_of(drawn: sketch.Sketch) -> Ways { Ways.of(PowerCircuit.of(drawn)) }
 
@@ -8,7 +8,7 @@ fn carried(rows: [Str]) -> List<Text> {
   microamps = ways_of(drawn).currents(layout.Layout.of(drawn).lamps())
   var redrawn = List.filled(rows.size, Text(""))
   for index, piece in drawn.pieces {
-    edit row = redrawn[piece.place.line - 11]
+    edit row = redrawn[piece.place.line - first_row_line]
     row = "{row.pad_end(piece.place.column - 1)}{microamps[index] / 60_000}"
   }
 
