@@ -36,13 +36,13 @@ spec fn gets_enough(reading: Reading, percentage: Int) -> Bool {
 }
 
 // Nothing is low, hot or overloaded when every lamp draws this percentage of its rating.
-spec fn is_safe(drawn: Sketch, totals: Loads, found: Estimate, percentage: Int) -> Bool {
-  (every each in found.readings {
+spec fn is_safe(drawn: Sketch, totals: Loads, estimated: Estimate, percentage: Int) -> Bool {
+  (every each in estimated.readings {
     if each is some(reading) { gets_enough(reading, percentage) }
   })
     and (every load in totals.supplies { load.microamps * percentage <= load.supply.rating * 100 })
-    and every piece in 0..found.microamps.size {
-      not is_over_limit(drawn, found.microamps, piece, percentage)
+    and every piece in 0..estimated.microamps.size {
+      not is_over_limit(drawn, estimated.microamps, piece, percentage)
     }
 }
 
@@ -67,46 +67,48 @@ pub fn Drops.of(
   lamps: [Lamp],
   circuit: PowerCircuit,
   totals: Loads,
-  found: Estimate,
+  estimated: Estimate,
 ) -> Drops {
-  require lamps.all(lamp => lamp.piece < found.readings.size)
+  require lamps.all(lamp => lamp.piece < estimated.readings.size)
 
   claim result.low == lamps.filter(lamp => {
-    found.readings[lamp.piece] is some(reading) and not gets_enough(reading, 100)
+    estimated.readings[lamp.piece] is some(reading) and not gets_enough(reading, 100)
   })
 
   claim result.high == lamps.filter(lamp => {
-    found.readings[lamp.piece] is some(reading) and reading.supplied > reading.range.most
+    estimated.readings[lamp.piece] is some(reading) and reading.supplied > reading.range.most
   })
 
-  claim every spot in result.hot { is_hot_spot(drawn, found.microamps, spot) }
+  claim every spot in result.hot { is_hot_spot(drawn, estimated.microamps, spot) }
 
   // The check passes just when no lamp is outside its range, and no piece is over its limit.
   claim result.is_sound()
     == ((every lamp in lamps {
-      if found.readings[lamp.piece] is some(reading) {
+      if estimated.readings[lamp.piece] is some(reading) {
         gets_enough(reading, 100) and reading.supplied <= reading.range.most
       }
     })
-      and every piece in 0..found.microamps.size {
-        not is_over_limit(drawn, found.microamps, piece, 100)
+      and every piece in 0..estimated.microamps.size {
+        not is_over_limit(drawn, estimated.microamps, piece, 100)
       })
 
   // The percentage is the highest that's safe, or 0 if none is.
-  claim (result.dim_to is none) == is_safe(drawn, totals, found, 100)
+  claim (result.dim_to is none) == is_safe(drawn, totals, estimated, 100)
   claim if result.dim_to is some(highest) {
     0 <= highest < 100 and every percentage in 1..=100 {
-      is_safe(drawn, totals, found, percentage) == (percentage <= highest)
+      is_safe(drawn, totals, estimated, percentage) == (percentage <= highest)
     }
   }
 
-  spots = hot_spots(drawn, circuit.nearest, found.microamps)
+  spots = hot_spots(drawn, circuit.nearest, estimated.microamps)
   Drops {
-    lowest: totals.feeds.filter_map(feed => lowest_of(found.readings, feed)),
-    low: lamps.filter(lamp => found.readings[lamp.piece] is some(reading) and reading.is_low()),
-    high: lamps.filter(lamp => found.readings[lamp.piece] is some(reading) and reading.is_high()),
+    lowest: totals.feeds.filter_map(feed => lowest_of(estimated.readings, feed)),
+    low: lamps.filter(lamp => estimated.readings[lamp.piece] is some(reading) and reading.is_low()),
+    high: lamps.filter(
+      lamp => estimated.readings[lamp.piece] is some(reading) and reading.is_high()
+    ),
     hot: worst_by_feed(spots),
-    dim_to: dimming(found.readings, spots, totals.supplies),
+    dim_to: dimming(estimated.readings, spots, totals.supplies),
   }
 }
 
@@ -118,15 +120,15 @@ spec fn voltage_at(readings: [Reading?], lamp: Lamp) -> Int {
   }
 }
 
-spec fn is_lowest(readings: [Reading?], lamps: [Lamp], found: Lowest) -> Bool {
-  lamps.has(found.lamp)
-    and found.picovolts.value() == voltage_at(readings, found.lamp)
-    and every lamp in lamps { found.picovolts.value() <= voltage_at(readings, lamp) }
+spec fn is_lowest(readings: [Reading?], lamps: [Lamp], lowest: Lowest) -> Bool {
+  lamps.has(lowest.lamp)
+    and lowest.picovolts.value() == voltage_at(readings, lowest.lamp)
+    and every lamp in lamps { lowest.picovolts.value() <= voltage_at(readings, lamp) }
 }
 
 fn lowest_of(readings: [Reading?], feed: FeedLoad) -> Lowest? {
   claim (result is none) == feed.lamps.is_empty()
-  claim if result is some(found) { is_lowest(readings, feed.lamps, found) }
+  claim if result is some(chosen) { is_lowest(readings, feed.lamps, chosen) }
 
   var lowest: Lowest? = none
   for done, lamp in feed.lamps {
@@ -145,13 +147,13 @@ fn lowest_of(readings: [Reading?], feed: FeedLoad) -> Lowest? {
   lowest
 }
 
-fn hot_spots(drawn: Sketch, found: [Reach?], currents: [i128]) -> List<HotSpot> {
+fn hot_spots(drawn: Sketch, reaches: [Reach?], currents: [i128]) -> List<HotSpot> {
   claim are_hot_spots(drawn, currents, result)
 
   var spots = List<HotSpot>()
   for piece, microamps in currents {
     if drawn.settings(piece).limit is some(limit) and microamps > limit {
-      reach = found[piece] else panic("only a powered piece carries a current")
+      reach = reaches[piece] else panic("only a powered piece carries a current")
       spots.push(HotSpot {
         feed: reach.feed,
         piece,

@@ -1,12 +1,9 @@
+import ./drop_check { DropCheck }
 import ./helpers { sketch_with }
-import ./ways { Ways }
 
 fn drops_of(text: Str) -> Drops {
   drawn = sketch.parse(text)
-  lamps = layout.Layout.of(drawn).lamps()
-  circuit = PowerCircuit.of(drawn)
-  totals = Loads.of(drawn, lamps, circuit)
-  Drops.of(drawn, lamps, circuit, totals, Estimate.of(drawn, lamps, Ways.of(circuit)))
+  DropCheck.of(drawn, layout.Layout.of(drawn).lamps()).drops
 }
 
 // A gives 5 V, and the lamps work on 4.4 V to 5 V and add no resistance.
@@ -19,8 +16,8 @@ fn hot_places(settings: [Str], rows: [Str]) -> Text {
 }
 
 test "a tie for the lowest voltage goes by wiring order, and a feed with no lamps has none" {
-  found = drops_of(ideal([], ["A~oooAC"]))
-  expect found.lowest.map(feed => "{feed.place} {feed.lamp.place}") == ["31:6 31:5"]
+  judged = drops_of(ideal([], ["A~oooAC"]))
+  expect judged.lowest.map(feed => "{feed.place} {feed.lamp.place}") == ["31:6 31:5"]
 }
 
 test "a feed's hot spot is the one most amps over, or the first in reading order" {
@@ -39,9 +36,9 @@ test "wiring that no way includes isn't hot" {
 }
 
 test "dimming allows for a piece that's fewer amps over, but by a larger share" {
-  found = drops_of(ideal(["limit A 90mA", "limit - 6mA"], ["CAoo-o"]))
-  expect found.hot.map(spot => spot.limit) == [90_000]
-  expect found.dim_to == 10
+  judged = drops_of(ideal(["limit A 90mA", "limit - 6mA"], ["CAoo-o"]))
+  expect judged.hot.map(spot => spot.limit) == [90_000]
+  expect judged.dim_to == 10
 }
 
 test "dimming may bring a lamp right to its least" {
@@ -72,8 +69,8 @@ test "the largest ratings and resistances are still compared exactly" {
     "limit o 60mA",
   ]
   text = sketch_with(settings, ["CA{"o".repeat(11_000)}"]).replace("60mA", "9223372036854.775807A")
-  found = drops_of(text)
-  expect found.lowest[0].picovolts.to_i128() is none
-  expect found.lowest[0].lamp.number == 10_999
-  expect found.low.size == 11_000 and found.dim_to == 0
+  judged = drops_of(text)
+  expect judged.lowest[0].picovolts.to_i128() is none
+  expect judged.lowest[0].lamp.number == 10_999
+  expect judged.low.size == 11_000 and judged.dim_to == 0
 }

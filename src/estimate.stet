@@ -65,8 +65,8 @@ pub fn Estimate.of(drawn: Sketch, lamps: [Lamp], paths: Ways) -> Estimate {
   }
 
   claim if succeeds {
-    every piece, found in result.readings {
-      if found is some(reading) and paths.nearest[piece] is some(reach) {
+    every piece, each in result.readings {
+      if each is some(reading) and paths.nearest[piece] is some(reach) {
         drawn.settings(reach.feed).voltage == reading.supplied
           and drawn.settings(piece).range == reading.range
           and reading.lost.value() == loss_by_piece(drawn, lamps, paths, paths.way(piece))

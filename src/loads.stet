@@ -20,17 +20,17 @@ pub data Loads {
   joined: List<joined_supplies.Group>,
 }
 
-spec fn is_charged_to(found: [Reach?], lamp: Lamp, feed: Size) -> Bool {
-  lamp.piece < found.size and found[lamp.piece] is some(reach) and reach.feed == feed
+spec fn is_charged_to(reaches: [Reach?], lamp: Lamp, feed: Size) -> Bool {
+  lamp.piece < reaches.size and reaches[lamp.piece] is some(reach) and reach.feed == feed
 }
 
 // A feed has just the lamps that it's nearest to, and its load is the sum of their ratings.
-spec fn is_totaled(pieces: [Piece], found: [Reach?], lamps: [Lamp], feed: FeedLoad) -> Bool {
+spec fn is_totaled(pieces: [Piece], reaches: [Reach?], lamps: [Lamp], feed: FeedLoad) -> Bool {
   feed.piece < pieces.size
     and pieces[feed.piece].part is :feed(supply)
     and feed.supply == supply.name
     and feed.place == pieces[feed.piece].place
-    and feed.lamps == lamps.filter(lamp => is_charged_to(found, lamp, feed.piece))
+    and feed.lamps == lamps.filter(lamp => is_charged_to(reaches, lamp, feed.piece))
     and feed.microamps == feed.lamps.sum(lamp => lamp.kind.rating)
 }
 
@@ -75,8 +75,8 @@ pub fn Loads.of(drawn: Sketch, lamps: [Lamp], circuit: PowerCircuit) -> Loads {
     == drawn.pieces.sum(piece => draw_of(piece))
 
   joined = joined_supplies.find(drawn.pieces, circuit)
-  feeds = total_feeds(drawn.pieces, circuit.nearest, lamps)
-  supplies = drawn.supplies.map(supply => total_supply(supply, feeds))
+  feeds = feed_loads(drawn.pieces, circuit.nearest, lamps)
+  supplies = drawn.supplies.map(supply => supply_load(supply, feeds))
   unpowered = lamps.filter(lamp => circuit.nearest[lamp.piece] is none)
   proof lamps_add_up(drawn.pieces, lamps)
   proof feeds_add_up(drawn.pieces, circuit.nearest, lamps, feeds)
@@ -84,17 +84,17 @@ pub fn Loads.of(drawn: Sketch, lamps: [Lamp], circuit: PowerCircuit) -> Loads {
   Loads { feeds, supplies, unpowered, joined }
 }
 
-fn total_feeds(pieces: [Piece], found: [Reach?], lamps: [Lamp]) -> List<FeedLoad> {
+fn feed_loads(pieces: [Piece], reaches: [Reach?], lamps: [Lamp]) -> List<FeedLoad> {
   claim result.map(feed => Int(feed.piece)) == feed_pieces(pieces)
-  claim every feed in result { is_totaled(pieces, found, lamps, feed) }
+  claim every feed in result { is_totaled(pieces, reaches, lamps, feed) }
 
   var charged = List.filled(pieces.size, List<Lamp>())
   for index, lamp in lamps {
     invariant every feed in 0..charged.size {
-      charged[feed] == lamps[..index].filter(earlier => is_charged_to(found, earlier, feed))
+      charged[feed] == lamps[..index].filter(earlier => is_charged_to(reaches, earlier, feed))
     }
 
-    if found[lamp.piece] is some(reach) { charged[reach.feed].push(lamp) }
+    if reaches[lamp.piece] is some(reach) { charged[reach.feed].push(lamp) }
   }
 
   var feeds = List<FeedLoad>()
@@ -118,7 +118,7 @@ pub fn total(lamps: [Lamp]) -> i128 {
   lamps.sum(lamp => i128(lamp.kind.rating))
 }
 
-fn total_supply(supply: Supply, feeds: [FeedLoad]) -> SupplyLoad {
+fn supply_load(supply: Supply, feeds: [FeedLoad]) -> SupplyLoad {
   microamps = feeds.sum(feed => if feed.supply == supply.name { feed.microamps } else { 0 })
   SupplyLoad { supply, microamps }
 }

@@ -73,8 +73,8 @@ fn run(command: Command) {
   claim never uses Stdout except [print]
 
   // Each step is given what the proved step before it returned.
-  claim before reports.load(totals) { last Loads.of returned found and totals == found }
-  claim before reports.drop(checked) { last DropCheck.of returned found and checked == found }
+  claim before reports.load(totals) { last Loads.of returned latest and totals == latest }
+  claim before reports.drop(checked) { last DropCheck.of returned latest and checked == latest }
   claim before exports.position_map(lamps) { last Layout.lamps returned listed and lamps == listed }
   claim before paint.values(_, _, lamps) { last Layout.lamps returned listed and lamps == listed }
   claim before exports.color_values(lamps, values) {

@@ -18,7 +18,7 @@ pub spec fn are_traced(pieces: [Piece], power: [List<Size>], reaches: [Reach?]) 
   reaches.size == pieces.size
     and wiring.are_links(pieces, :power, power)
     and wiring.are_mutual(power)
-    and nearest.are_real(pieces, power, reaches)
+    and nearest.are_wired_to_feeds(pieces, power, reaches)
     and nearest.are_best(pieces, power, reaches)
 }
 

@@ -146,11 +146,11 @@ fn lowest_table(feeds: [Lowest]) -> Text {
   unicode.format_table(rows, [:left, :left, :right])
 }
 
-fn finding_list(found: Drops, warnings: [Warning]) -> Text {
+fn finding_list(judged: Drops, warnings: [Warning]) -> Text {
   var output = ""
-  for run in runs(found.low) { output.add("LOW: {run.label()} at {run.first.place}\n") }
-  for run in runs(found.high) { output.add("HIGH: {run.label()} at {run.first.place}\n") }
-  for spot in found.hot {
+  for run in runs(judged.low) { output.add("LOW: {run.label()} at {run.first.place}\n") }
+  for run in runs(judged.high) { output.add("HIGH: {run.label()} at {run.first.place}\n") }
+  for spot in judged.hot {
     carried = current_text(spot.microamps)
     output.add("HOT: {spot.place} carries {carried}, limit {current_text(spot.limit)}\n")
   }
@@ -161,7 +161,7 @@ fn finding_list(found: Drops, warnings: [Warning]) -> Text {
     output.add("UNSURE: the wiring fed at {warning.place} {risk}, lowest limit {limit}\n")
   }
 
-  if found.dim_to is some(percentage) { output.add("DIM TO: {percentage}%\n") }
+  if judged.dim_to is some(percentage) { output.add("DIM TO: {percentage}%\n") }
   output
 }
 

@@ -110,7 +110,7 @@ fn label(pieces: [Piece], power: Links) -> List<Size> {
   var sets = UnionFind.new()
   for piece, neighbors in power {
     for done, neighbor in neighbors {
-      invariant are_real(power, roots(sets, power.size))
+      invariant merge_only_connected(power, roots(sets, power.size))
       invariant are_merged(power[..piece], roots(sets, power.size))
       invariant every earlier in neighbors[..done] {
         is_merged(roots(sets, power.size), piece, earlier)
@@ -118,11 +118,11 @@ fn label(pieces: [Piece], power: Links) -> List<Size> {
 
       spec before = roots(sets, power.size)
       _ = sets.union(piece, neighbor)
-      proof merge_is_real(power, before, roots(sets, power.size), piece, neighbor)
+      proof merged_are_connected(power, before, roots(sets, power.size), piece, neighbor)
     }
   }
 
-  found = sets.labels(pieces.size)
-  proof merged_are_labels(power, found)
-  found
+  labels = sets.labels(pieces.size)
+  proof merged_are_labels(power, labels)
+  labels
 }

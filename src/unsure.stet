@@ -182,12 +182,12 @@ fn has_second_way(drawn: Sketch, circuit: PowerCircuit, stretch: Stretch) -> Boo
 
 // With one feed and no loop, just one of a piece's neighbors leads back toward the feed. But the
 // farthest piece of a loop has two that are no farther than itself.
-fn has_two_ways_in(power: Links, found: [Reach?], piece: Size) -> Bool {
-  claim if found[piece] is not none
+fn has_two_ways_in(power: Links, reaches: [Reach?], piece: Size) -> Bool {
+  claim if reaches[piece] is not none
       and every neighbor in power[piece] { power[piece].count_of(neighbor) == 1 } {
-    result == is_meeting(power, found, piece)
+    result == is_meeting(power, reaches, piece)
   }
 
-  reach = found[piece] else return false
-  power[piece].count(neighbor => found[neighbor] is some(near) and near.steps <= reach.steps) >= 2
+  reach = reaches[piece] else return false
+  power[piece].count(neighbor => reaches[neighbor] is some(near) and near.steps <= reach.steps) >= 2
 }

@@ -67,15 +67,15 @@ pub fn Ways.of(circuit: PowerCircuit) -> Ways {
   claim result.follow(circuit.links)
 
   power = circuit.links
-  found = circuit.nearest
-  previous = List.filled_by(found.size, piece => step_back(power, found, piece))
-  var inward = List.filled_by(found.size, piece => Size(piece))
+  reaches = circuit.nearest
+  previous = List.filled_by(reaches.size, piece => step_back(power, reaches, piece))
+  var inward = List.filled_by(reaches.size, piece => Size(piece))
   spec unsorted = inward
-  inward.sort_by_int(piece => -(found[piece]?.steps else 0))
-  proof sorted_is_inward(found, previous, unsorted, inward)
-  paths = Ways { nearest: found, previous, inward }
-  prove every piece in 0..found.size {
-    if found[piece] is some(reach) { is_way(power, reach, piece, paths.way(piece)) }
+  inward.sort_by_int(piece => -(reaches[piece]?.steps else 0))
+  proof sorted_is_inward(reaches, previous, unsorted, inward)
+  paths = Ways { nearest: reaches, previous, inward }
+  prove every piece in 0..reaches.size {
+    if reaches[piece] is some(reach) { is_way(power, reach, piece, paths.way(piece)) }
   } by {
     steps_make_way(circuit.pieces, power, paths, piece)
   }
@@ -84,15 +84,15 @@ pub fn Ways.of(circuit: PowerCircuit) -> Ways {
 }
 
 // A neighbor that's one step nearer to a piece's feed has that same feed as its nearest.
-fn step_back(power: Links, found: [Reach?], piece: Size) -> Size? {
+fn step_back(power: Links, reaches: [Reach?], piece: Size) -> Size? {
   require piece < power.size
 
-  claim is_step_back(power, found, piece, result)
+  claim is_step_back(power, reaches, piece, result)
 
-  reach = try found[piece]
+  reach = try reaches[piece]
   if reach.steps == 0 { return none }
   nearer = Reach { ..reach, steps: reach.steps - 1 }
-  power[piece].filter(neighbor => found[neighbor] == nearer).min()
+  power[piece].filter(neighbor => reaches[neighbor] == nearer).min()
 }
 
 // Returns the microamps that each piece carries.

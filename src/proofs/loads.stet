@@ -33,30 +33,30 @@ proof fn one_more_piece(lamps: [Lamp], piece: Int, rating: Int) {
   if lamps.size > 0 { one_more_piece(lamps[..lamps.size - 1], piece, rating) }
 }
 
-spec fn is_unpowered(found: [Reach?], lamp: Lamp) -> Bool {
-  lamp.piece < found.size and found[lamp.piece] is none
+spec fn is_unpowered(reaches: [Reach?], lamp: Lamp) -> Bool {
+  lamp.piece < reaches.size and reaches[lamp.piece] is none
 }
 
-proof fn feeds_add_up(pieces: [Piece], found: [Reach?], lamps: [Lamp], feeds: [FeedLoad]) {
-  require every lamp in lamps { lamp.piece < found.size }
-  require every each in found {
+proof fn feeds_add_up(pieces: [Piece], reaches: [Reach?], lamps: [Lamp], feeds: [FeedLoad]) {
+  require every lamp in lamps { lamp.piece < reaches.size }
+  require every each in reaches {
     if each is some(reach) {
       reach.feed < pieces.size and pieces[reach.feed].part is :feed(_)
     }
   }
 
   require feeds.map(feed => Int(feed.piece)) == feed_pieces(pieces)
-  require every feed in feeds { is_totaled(pieces, found, lamps, feed) }
+  require every feed in feeds { is_totaled(pieces, reaches, lamps, feed) }
 
   claim feeds.sum(feed => feed.microamps)
-      + lamps.filter(lamp => is_unpowered(found, lamp)).sum(lamp => lamp.kind.rating)
+      + lamps.filter(lamp => is_unpowered(reaches, lamp)).sum(lamp => lamp.kind.rating)
     == lamps.sum(lamp => lamp.kind.rating)
 
   prove every lamp in lamps {
-    feeds.count(feed => is_charged_to(found, lamp, feed.piece))
-      == Int(found[lamp.piece] is not none)
+    feeds.count(feed => is_charged_to(reaches, lamp, feed.piece))
+      == Int(reaches[lamp.piece] is not none)
   } by {
-    if found[lamp.piece] is some(reach) {
+    if reaches[lamp.piece] is some(reach) {
       lists_feed_once(pieces, reach.feed)
       prove feeds.count(feed => feed.piece == reach.feed)
         == feeds.map(feed => Int(feed.piece)).count(piece => piece == reach.feed)
@@ -68,8 +68,8 @@ proof fn feeds_add_up(pieces: [Piece], found: [Reach?], lamps: [Lamp], feeds: [F
     feed => feed.microamps,
     lamps,
     lamp => lamp.kind.rating,
-    (feed, lamp) => is_charged_to(found, lamp, feed.piece),
-    lamp => is_unpowered(found, lamp),
+    (feed, lamp) => is_charged_to(reaches, lamp, feed.piece),
+    lamp => is_unpowered(reaches, lamp),
   )
 }
 

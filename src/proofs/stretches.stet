@@ -10,7 +10,7 @@ spec fn is_merged(labels: [Size], one: Int, other: Int) -> Bool {
 }
 
 // Only pieces that are connected have been merged.
-spec fn are_real(power: [List<Size>], labels: [Size]) -> Bool {
+spec fn merge_only_connected(power: [List<Size>], labels: [Size]) -> Bool {
   every one in 0..labels.size {
     every other in 0..labels.size {
       if labels[one] == labels[other] { are_connected(power, one, other) }
@@ -95,7 +95,7 @@ pub proof fn connect_back(power: [List<Size>], from: Int, to: Int) {
 }
 
 // Two pieces that are newly merged are connected by way of the link, in one direction or the other.
-proof fn merge_is_real(
+proof fn merged_are_connected(
   power: [List<Size>],
   before: [Size],
   after: [Size],
@@ -103,7 +103,7 @@ proof fn merge_is_real(
   neighbor: Size,
 ) {
   require before.size == power.size, after.size == power.size, piece < power.size
-  require wiring.are_mutual(power), power[piece].has(neighbor), are_real(power, before)
+  require wiring.are_mutual(power), power[piece].has(neighbor), merge_only_connected(power, before)
   require every one in 0..after.size {
     every other in 0..after.size {
       if is_merged(after, one, other) {
@@ -114,7 +114,7 @@ proof fn merge_is_real(
     }
   }
 
-  claim are_real(power, after)
+  claim merge_only_connected(power, after)
 
   prove every one in 0..after.size {
     every other in 0..after.size {
@@ -132,7 +132,7 @@ proof fn merge_is_real(
 }
 
 proof fn merged_are_labels(power: [List<Size>], labels: [Size]) {
-  require labels.size == power.size, are_real(power, labels), are_merged(power, labels)
+  require labels.size == power.size, merge_only_connected(power, labels), are_merged(power, labels)
 
   claim are_labels(power, labels)
 

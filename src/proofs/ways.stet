@@ -1,31 +1,31 @@
 // Why stepping back gives each piece's way, and one pass inward gives each piece's current.
 part of ways
 
-spec fn steps_to(found: [Reach?], piece: Size) -> Size {
-  if piece < found.size and found[piece] is some(reach) { reach.steps } else { 0 }
+spec fn steps_to(reaches: [Reach?], piece: Size) -> Size {
+  if piece < reaches.size and reaches[piece] is some(reach) { reach.steps } else { 0 }
 }
 
 // `back` has the same feed as `piece`, and is one step nearer to it.
-spec fn is_nearer(found: [Reach?], piece: Size, back: Size) -> Bool {
-  piece < found.size
-    and back < found.size
-    and found[piece] is some(far)
-    and found[back] is some(near)
+spec fn is_nearer(reaches: [Reach?], piece: Size, back: Size) -> Bool {
+  piece < reaches.size
+    and back < reaches.size
+    and reaches[piece] is some(far)
+    and reaches[back] is some(near)
     and near.feed == far.feed
     and near.steps + 1 == far.steps
 }
 
-spec fn lead_to_feeds(found: [Reach?], previous: [Size?]) -> Bool {
-  previous.size == found.size and every piece: Size {
-    if piece < found.size and previous[piece] is some(back) { is_nearer(found, piece, back) }
+spec fn lead_to_feeds(reaches: [Reach?], previous: [Size?]) -> Bool {
+  previous.size == reaches.size and every piece: Size {
+    if piece < reaches.size and previous[piece] is some(back) { is_nearer(reaches, piece, back) }
   }
 }
 
-spec fn is_step_back(power: [List<Size>], found: [Reach?], piece: Size, step: Size?) -> Bool {
+spec fn is_step_back(power: [List<Size>], reaches: [Reach?], piece: Size, step: Size?) -> Bool {
   piece < power.size
-    and (if step is some(back) { power[piece].has(back) and is_nearer(found, piece, back) })
+    and (if step is some(back) { power[piece].has(back) and is_nearer(reaches, piece, back) })
     and every neighbor in power[piece] {
-      if is_nearer(found, piece, neighbor) { step is some(back) and back <= neighbor }
+      if is_nearer(reaches, piece, neighbor) { step is some(back) and back <= neighbor }
     }
 }
 
@@ -39,12 +39,12 @@ spec fn is_inward(previous: [Size?], inward: [Size]) -> Bool {
     }
 }
 
-proof fn sorted_is_inward(found: [Reach?], previous: [Size?], unsorted: [Size], inward: [Size]) {
-  require lead_to_feeds(found, previous), is_permutation(inward, unsorted)
-  require unsorted.size == found.size, every index, piece in unsorted { piece == index }
+proof fn sorted_is_inward(reaches: [Reach?], previous: [Size?], unsorted: [Size], inward: [Size]) {
+  require lead_to_feeds(reaches, previous), is_permutation(inward, unsorted)
+  require unsorted.size == reaches.size, every index, piece in unsorted { piece == index }
   require every later in 0..inward.size {
     every earlier in 0..later {
-      steps_to(found, inward[earlier]) >= steps_to(found, inward[later])
+      steps_to(reaches, inward[earlier]) >= steps_to(reaches, inward[later])
     }
   }
 
@@ -55,17 +55,17 @@ proof fn sorted_is_inward(found: [Reach?], previous: [Size?], unsorted: [Size], 
 proof fn keeps_feed(
   pieces: [Piece],
   power: [List<Size>],
-  found: [Reach?],
+  reaches: [Reach?],
   piece: Size,
   reach: Reach,
 ) {
-  require are_traced(pieces, power, found), piece < found.size, found[piece] == reach
+  require are_traced(pieces, power, reaches), piece < reaches.size, reaches[piece] == reach
 
   claim every neighbor in power[piece] {
     wiring.is_wired(power, reach.feed, neighbor, reach.steps - 1)
-      == is_nearer(found, piece, neighbor)
+      == is_nearer(reaches, piece, neighbor)
   } by {
-    prove if found[neighbor] is some(near) {
+    prove if reaches[neighbor] is some(near) {
       wiring.is_wired(power, near.feed, piece, near.steps + 1)
     }
   }

@@ -11,13 +11,18 @@ spec fn is_on_track(
   open: Contacts,
   done: Progress,
 ) -> Bool {
-  are_real(pieces, circuit, open, done)
+  are_visited_contacts(pieces, circuit, open, done)
     and are_waiting(pieces, circuit, open, done)
     and are_linked_so_far(pieces, circuit, joined, done)
 }
 
 // Each open contact belongs to its piece, and has been visited.
-spec fn are_real(pieces: [Piece], circuit: Circuit, open: Contacts, done: Progress) -> Bool {
+spec fn are_visited_contacts(
+  pieces: [Piece],
+  circuit: Circuit,
+  open: Contacts,
+  done: Progress,
+) -> Bool {
   every (place, side), piece in open {
     piece < pieces.size
       and pieces[piece].place == place
