@@ -34,12 +34,19 @@ pub fn Picture.color_at(self, position: Position) -> Color? {
 
 pub fn parse(text: Str) -> Picture {
   lines = text.lines()
-  heading = source.find_heading(lines, "picture:")
+  heading = source.find_heading(lines, "picture:") else {
+    // It's all rows, unless a comment has swallowed the heading.
+    source.check_comments(lines)
+    return parse_rows(lines, 0, parse_palette([]))
+  }
 
-  // The rows have no comments. But if no heading was found, a comment may have swallowed it.
-  source.check_comments(if heading is some(index) { lines[..index + 1] } else { lines })
-  (palette_end, first_row) = if heading is some(index) { (index, index + 1) } else { (0, 0) }
-  palette = parse_palette(lines[..palette_end])
+  // Any line above the rows may have a comment, but the rows have none.
+  first_row = heading + 1
+  source.check_comments(lines[..first_row])
+  parse_rows(lines, first_row, parse_palette(lines[..heading]))
+}
+
+fn parse_rows(lines: [Str], first_row: Size, palette: Map<Char, Color>) -> Picture {
   var rows = List<List<Color?>>()
   for index in first_row..lines.size {
     // Every row of a grid has a lamp, so a blank line can't be meant as one.
