@@ -8,7 +8,8 @@ import ./wiring { Links }
 // A stretch that has a feed. Its pieces are in reading order.
 pub data Stretch { first_feed: Size, pieces: List<Size> }
 
-// Unlike an Int, this has no upper limit.
+// The length of a way. `any steps: Int` would stop at 64 bits, and a proof that joins two ways
+// couldn't show that their lengths' sum fits. An Int in a spec type has no such limit.
 pub spec data Steps { count: Int }
 
 pub spec fn are_connected(power: [List<Size>], one: Int, other: Int) -> Bool {

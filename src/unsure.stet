@@ -14,7 +14,8 @@ import ./wiring { Links }
 // A stretch of power wiring: its first feed, all of its lamps' ratings and its lowest limit.
 pub data Warning { feed: Size, place: Place, microamps: i128, limit: Rating }
 
-// Pieces that may form a loop. Unlike a List, this has no upper limit.
+// Pieces that may form a loop. A plain List has a largest size, which `close_loop` would have to
+// stay under as it lengthens its path. One in a spec type has no such limit.
 spec data Ring { pieces: List<Size> }
 
 // These pieces are all different, and each is joined to the next.
