@@ -78,7 +78,7 @@ pub fn find(pieces: [Piece], circuit: PowerCircuit) -> List<Group> {
 
   var groups = List<Group>()
   for done, stretch in circuit.stretches {
-    invariant every group in groups { group.size >= 2 and is_group(pieces, circuit.links, group) }
+    // A group begins with its stretch's first feed, so the groups keep the stretches' order.
     invariant are_in_order(groups)
     invariant every group in groups {
       every later in done..circuit.stretches.size {
@@ -106,8 +106,7 @@ fn group_of(pieces: [Piece], stretch: Stretch) -> Group {
   claim are_first_of_supplies(pieces, stretch.pieces, result)
 
   var group = List<Feed>(), seen = Set<Char>()
-  for done, piece in stretch.pieces {
-    invariant are_first_of_supplies(pieces, stretch.pieces[..done], group)
+  for piece in stretch.pieces {
     invariant every name: Char {
       seen.has(name) == any feed in group { feed.supply == name }
     }

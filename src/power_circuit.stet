@@ -26,7 +26,6 @@ pub fn PowerCircuit.of(drawn: Sketch) -> PowerCircuit {
   claim result.pieces == drawn.pieces
 
   links = wiring.links(drawn.pieces, :power)
-  proof wiring.links_are_mutual(drawn.pieces, links)
   fed = stretches.find(drawn.pieces, links)
   reaches = nearest.feeds(drawn.pieces, links)
   PowerCircuit { links, nearest: reaches, stretches: fed, pieces: proof_only(drawn.pieces) }

@@ -67,9 +67,6 @@ pub proof fn links_are_mutual(pieces: [Piece], power: [List<Size>]) {
     every neighbor in power[piece] {
       neighbor < power.size and any back in power[neighbor] { back == piece }
     }
-  } by {
-    prove power[piece].count_of(neighbor) > 0
-    prove power[neighbor].count_of(piece) > 0
   }
 }
 

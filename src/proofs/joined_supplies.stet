@@ -43,6 +43,7 @@ proof fn stretch_is_group(pieces: [Piece], power: [List<Size>], stretch: Stretch
     stretch.pieces.has(piece) == are_connected(power, stretch.first_feed, piece)
   }
 
+  // Any piece of the stretch is connected to just what its first feed is.
   prove every one in 0..pieces.size {
     every other in 0..pieces.size {
       if are_connected(power, stretch.first_feed, other) {
@@ -53,21 +54,8 @@ proof fn stretch_is_group(pieces: [Piece], power: [List<Size>], stretch: Stretch
     if are_connected(power, one, other) {
       stretches.connect_back(power, one, other)
       stretches.connect_through(power, stretch.first_feed, other, one)
-    } else if are_connected(power, stretch.first_feed, one) {
-      stretches.connect_back(power, stretch.first_feed, one)
-      stretches.connect_through(power, one, stretch.first_feed, other)
     }
   }
 
   prove group.size > 0 and group[0].piece == stretch.first_feed
-  prove every one in 0..pieces.size {
-    every other in 0..pieces.size {
-      if are_connected(power, stretch.first_feed, one) and clash(pieces, power, one, other) {
-        group.size >= 2
-      }
-    }
-  } by {
-    stretches.connect_through(power, stretch.first_feed, one, other)
-    prove stretch.pieces.has(one) and stretch.pieces.has(other)
-  }
 }

@@ -75,7 +75,6 @@ proof fn way_reverses(power: [List<Size>], from: Int, steps: Int) {
         if wiring.is_wired(power, from, back, steps - 1) { wiring.is_wired(power, to, from, steps) }
       }
     } by {
-      prove wiring.is_wired(power, to, to, 0)
       ways_add_up(power, to, back, 1, steps - 1)
     }
   }

@@ -200,7 +200,6 @@ proof fn lone_feed_is_layered(drawn: Sketch, power: [List<Size>], reaches: [Reac
     if are_connected(power, feed, piece) { reaches[piece] is some(reach) and reach.feed == feed }
   } by {
     if reaches[piece] is some(reach) {
-      stretches.connect(power, reach.feed, piece, stretches.Steps { count: reach.steps })
       stretches.connect_back(power, reach.feed, piece)
       stretches.connect_through(power, feed, piece, reach.feed)
     }
