@@ -85,7 +85,7 @@ pub fn Legend.supplies(self) -> List<Supply> {
 
 // Gives a character its meaning, unless it has one already or is kept for something else.
 pub fn Legend.declare(edit self, symbol: Char, part: Part, place: Place) {
-  proved require if part is :feed(supply) { supply.name == symbol }
+  require if part is :feed(supply) { supply.name == symbol }
 
   if wiring_parts(symbol) is not none {
     fail Mistake { place, message: "'{symbol}' draws wiring, so choose another character" }
