@@ -1,10 +1,18 @@
 # lightstrip
-Draw in plain text how light strips run around a wall or a staircase. `lightstrip` follows each chain from its controller, numbers the lamps, totals the load on each power feed, estimates the voltage drop, writes a position map, and turns a picture into values in wiring order.
+`lightstrip` is for people who install strips of individually controlled lights. You draw in plain text how the strips run around a wall or a staircase, and it tells you which number each lamp answers to and whether the power is enough.
 
-Build it with `stet build -o tmp/lightstrip`.
+It has five commands, and each reads such a drawing from a file, called a *sketch*.
+
+| Command | What it does |
+|-|-|
+| `lightstrip numbers SKETCH` | It shows the number that each lamp answers to. |
+| `lightstrip load SKETCH` | It totals the load on each power feed and supply, and reports unpowered lamps, overloads and supplies that are wired together. |
+| `lightstrip drop SKETCH` | It does what `load` does, and also estimates whether a lamp gets the wrong voltage or a wire runs hot. |
+| `lightstrip map SKETCH` | It writes each lamp's position, as CSV. |
+| `lightstrip paint SKETCH PICTURE` | It turns a text picture into each lamp's color values, in wiring order, as CSV. |
 
 ## An example
-This is examples/stairs.sketch:
+This is examples/stairs.sketch. The signal starts at controller `C` and follows the cable up three steps. Each `o` is a lamp, and each `A` or `B` is a *feed*, where that supply's power comes in.
 
 ```
 // Three steps, wired from the bottom. The top one has its own supply.
@@ -21,6 +29,8 @@ drawing:
 C-A>------oooooooo-+  // bottom step
 ```
 
+Build the program in this folder with `stet build -o tmp/lightstrip`, and ask for the lamps' numbers:
+
 ```
 $ tmp/lightstrip numbers examples/stairs.sketch
 controller  lamps  numbers
@@ -30,7 +40,11 @@ The grid is 8 wide and 3 high.
              14 15 16 17
        13 12 11 10  9  8
   0  1  2  3  4  5  6  7
+```
 
+Then check the power. `8:13` is a line and a column of the sketch's file, and `C:14-17` is lamps 14 to 17 of controller C.
+
+```
 $ tmp/lightstrip load examples/stairs.sketch
 feed  at        load  lamps  numbers
 B     8:13   0.240 A      4  C:14-17
@@ -40,30 +54,10 @@ A     12:3   0.120 A      2  C:0-1
 supply     load   rating  status
 A       0.840 A  1.000 A  0.160 A to spare
 B       0.240 A  0.500 A  0.260 A to spare
-
-$ tmp/lightstrip map examples/stairs.sketch | head -n 3
-controller,number,x,y,line,column
-C,0,0,2,12,11
-C,1,1,2,12,12
-
-$ tmp/lightstrip paint examples/stairs.sketch examples/sunset.picture | head -n 3
-controller,number,first,second,third
-C,0,0,255,0
-C,1,0,255,0
 ```
 
-`8:13` is a line and a column of the sketch's file, and `C:14-17` is lamps 14 to 17 of controller C.
-
-| Exit code | Meaning |
-|-|-|
-| 0 | All is well. |
-| 1 | The sketch or the picture has a mistake, and there's no output. |
-| 2 | The command line is wrong, a file can't be read as UTF-8, or the output can't be written. |
-| 3 | `load` printed its report, and a lamp is unpowered, a supply is overloaded or supplies are joined. Or `drop` printed its report, and found one of those, or something low, high or hot. |
-| 141 | The output's reader stopped early, as `head` does. There's no message, and `load` and `drop` give no verdict. |
-
 ## Before you rely on an answer
-The checks have four limits that matter on a real wall.
+The checks of the power have four limits that matter on a real wall. "Voltage drop", below, explains the settings and the findings that they name.
 - **Wiring with no `resistance` loses nothing, and a character with no `limit` is never hot.** `drop` doesn't say what it left unchecked. Each character needs its own settings, so `#` and `+` take none from `-` or `|`, and `>` takes none from `<`.
 - **A feed that misses its strip is no fault in itself.** It shows as `none` in the `numbers` column, so look for that. If you connect it on the wall, it may join supplies that the sketch kept apart.
 - **Dimming doesn't cure `HIGH`.** A report may end with `DIM TO` while a supply's voltage is still too much for its lamps.
@@ -105,6 +99,7 @@ The signal can't split. Put a feed in line, as above, or bring it in from the si
 C>oooooooo
 ```
 
+## Loads
 Each lamp is charged to the feed that's the fewest characters away along wiring that carries power. A tie goes to the feed that's first in the drawing. Ratings are currents, and only `drop` looks at voltages.
 
 Wiring two supplies' outputs together, as in `CAoooB`, can damage them. Supplies are *joined* when wiring that carries power connects a feed of one to a feed of another, even with no lamp on it. Several feeds of one supply are fine, and a controller, a `~` or a `!` parts two supplies. `load` ends its report with a line for each connected stretch of power wiring that joins supplies, and exits with 3:
@@ -114,15 +109,6 @@ JOINED: A at 6:2, B at 6:6
 ```
 
 A line names each supply once, at its first feed on that stretch. Those feeds are in reading order, and the lines are in the order of their first feeds.
-
-## Comments
-`//` starts a comment anywhere in a sketch, above `drawing:` or beside the drawing. It needs no space before it, runs to the end of its line and may hold any text, with one exception below. None of it is drawn or printed, and nothing connects to it. A single slash starts no comment, and a picture's rows have none.
-
-In the drawing, a line with only a comment is an empty line. It parts the wiring above it from the wiring below it, and counts in line numbers.
-
-Lines end in LF or CR LF. Some editors also break a line at a bare carriage return, so a comment could swallow what looks like the next line. A comment is therefore refused if a carriage return in it is followed on that line by anything but spaces, tabs and carriage returns. That goes for the comments among a picture's colors too.
-
-So that `//` has one meaning, `/` can't be declared as a lamp, a supply or a controller. A picture may use it for a color.
 
 ## Voltage drop
 A strip can pass `load` and still be dark at its far end, or too hot at its near one. `drop` checks for both. This is examples/shelf.sketch:
@@ -161,7 +147,7 @@ DIM TO: 83%
 
 **This is an estimate.** It has each lamp draw all of its current from one feed, by one way, but real current takes every way that it can. An `UNSURE` line, described below, says where that could break a limit.
 
-These lines may stand anywhere above `drawing:`. Each names one or more characters that carry power, written together, and a character gets each setting at most once. Every command checks them, and only `drop` uses them.
+These lines may stand anywhere above `drawing:`. Each names one or more characters that carry power, written together, and a character gets each setting at most once. Every command checks them, but only `drop` needs them, and correct ones change no other command's answer.
 
 | Line | Declares |
 |-|-|
@@ -194,7 +180,14 @@ UNSURE: the wiring fed at 10:2 may share 5.000 A unevenly, lowest limit 3.000 A
 The sum is a worst case, in which one character carries the current of all the lamps. So the line is only a warning, and doesn't change the exit code, standard error or `DIM TO`. For a definite answer, cut the power between feeds, and in loops, with `~` or `!`.
 
 ## Positions and pictures
-The *grid* is the drawing without the lines and columns that hold no lamp. A position's x and y count from 0 at its top left.
+The *grid* is the drawing without the lines and columns that hold no lamp. A position's x and y count from 0 at its top left. `map` gives each lamp's position there, and its line and column in the sketch:
+
+```
+$ tmp/lightstrip map examples/stairs.sketch | head -n 3
+controller,number,x,y,line,column
+C,0,0,2,12,11
+C,1,1,2,12,12
+```
 
 A picture has the grid's size, with a character for each position. `r`, `g`, `b`, `c`, `m`, `y` and `w` are red, green, blue, cyan, magenta, yellow and white, and `.` is off. A space will do where there's no lamp. To use other colors, declare them above a line that says `picture:`, as examples/sunset.picture does:
 
@@ -206,10 +199,38 @@ picture:
 rrrrmmbb
 ```
 
-`paint` prints each lamp's three values, from 0 to 255, in that lamp's channel order. So red is `0,255,0` for a GRB lamp.
+`paint` prints each lamp's three values, from 0 to 255, in that lamp's channel order. So red is `0,255,0` for a GRB lamp:
+
+```
+$ tmp/lightstrip paint examples/stairs.sketch examples/sunset.picture | head -n 3
+controller,number,first,second,third
+C,0,0,255,0
+C,1,0,255,0
+```
+
+## Comments
+The first `//` on a line starts a comment anywhere in a sketch, above `drawing:` or beside the drawing. A comment needs no space before it, runs to the end of its line and may hold any text, with one exception below. None of it is drawn or printed, and nothing connects to it. A single slash starts no comment, and a picture's rows have none.
+
+In the drawing, a line with only a comment is an empty line. It parts the wiring above it from the wiring below it, and counts in line numbers.
+
+Lines end in LF or CR LF. Some editors also break a line at a bare carriage return, so a comment could swallow what looks like the next line. A comment is therefore refused if a carriage return in it is followed on that line by anything but spaces, tabs and carriage returns. That goes for the comments among a picture's colors too.
+
+So that `//` has one meaning, `/` can't be declared as a lamp, a supply or a controller. A picture may use it for a color.
+
+## Exit codes
+| Exit code | Meaning |
+|-|-|
+| 0 | All is well. |
+| 1 | The sketch or the picture has a mistake, and there's no output. |
+| 2 | The command line is wrong, a file can't be read as UTF-8, or the output can't be written. |
+| 3 | `load` printed its report, and a lamp is unpowered, a supply is overloaded or supplies are joined. Or `drop` printed its report, and found one of those, or something low, high or hot. |
+| 141 | The output's reader stopped early, as `head` does. There's no message, and `load` and `drop` give no verdict. |
 
 ## What's proved, and what's tested
-The rules below are proved. Apart from the one on comments, they cover what happens after the files are read and before the answer is put into text. A *piece* is one drawn character, or one cable of a `#`.
+In short, the working out is proved, and reading the files and wording the answers are only tested. Once a sketch has been read, it's proved that each lamp gets the right number, position, feed and color, that the loads and the estimated voltages add up, and that `load` and `drop` never exit with 0 if they find a fault. Which lamp is shown as a feed's lowest, and which character as its `HOT` one, is only tested. No proof says that `drop`'s estimate matches a real wall.
+
+### Proved
+Apart from the rule on comments, these cover what happens after the files are read and before the answer is put into text. A *piece* is one drawn character, or one cable of a `#`.
 - **Comments.** A line is cut at its first `//`, and every piece comes from a character before that cut. Adding a comment leaves the same text before the cut, unless the line ended in a slash that the comment touches. The check of comments fails just when one goes on after a carriage return.
 - **Joins.** Two pieces are joined, for the signal or for power, just when they're neighbors, both carry it, and each connects on the side that faces the other.
 - **Chains.** Each controller has one chain, which follows the signal wiring to its end. It never splits, loops or meets another chain. It never enters an arrow by its tip, or leaves one any other way. Every lamp is on exactly one chain.
@@ -234,11 +255,28 @@ The proofs about `drop` are about its estimate, so real wiring can run hot thoug
 
 It's also proved that following the chains, numbering and placing the lamps, and picking their colors can't crash, short of running out of memory. That the rest of each command doesn't crash is only tested, so the other proofs cover the runs that don't.
 
-These are also only tested:
+### Only tested
+Tests check these things, and no proof covers them:
 - Reading the files: that well-formed ones are accepted, that no lamp or other drawn character is skipped, and that each character gets the right meaning, place, rating and settings. Every pair of neighboring characters is tried against the table above.
 - That the commands' answers are the same with comments as without, that every comment in a file gets that check for carriage returns, and that `/` can't be declared in a sketch.
 - That `drop`'s table shows each feed's lowest lamp and its voltage, that every feed with a hot piece gets a HOT line for its worst one, and the order of those rows.
 - The text that each command prints, and the wording and place of each mistake.
 - That a command exits with 0 when all is well, and which code it gives when it isn't.
 
-The tests lay random walls, with one or two controllers, crossings, loops of power wiring, comments and lamps that touch, and compare what all five commands print with a model. They also run a wall of a million lamps, on which `drop` takes about two seconds, and each other command about one or less.
+The tests lay random walls, with one or two controllers, crossings, loops of power wiring, comments and lamps that touch, and compare what all five commands print with a model. They also run a wall of a million lamps, on which each command takes about a second or less.
+
+## Working on the code
+Run `stet prove --thorough` for the proofs, and `stet test --thorough --scripts` for the tests. NOTES.md has the rules that a change has to keep.
+
+| Job | Modules in src/ |
+|-|-|
+| Running a command | main |
+| Reading the files | sketch, declarations, legend, settings, units, picture, source |
+| Numbering and placing the lamps | layout, wiring, routes, arrows, grid |
+| Tracing the power | power_circuit, nearest, stretches |
+| `load` | loads, joined_supplies |
+| `drop` | drop_check, ways, estimate, drops, unsure |
+| `paint` | paint |
+| Writing the answers | reports, exports |
+
+A module's own tests stand beside it, and its longer proofs are in src/proofs/. A test of what a command prints goes in src/commands/, and runs it by the helper `lightstrip` in runner.tests. src/model.tests tries random walls against the models in src/model/, and the scripts in test/ run the built program.
