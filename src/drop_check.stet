@@ -20,10 +20,10 @@ pub fn DropCheck.of(drawn: Sketch, lamps: [Lamp]) -> DropCheck {
   claim if succeeds {
     last PowerCircuit.of(drawn) returned circuit
       and last Loads.of(drawn, lamps, circuit) returned totals
+      and last unsure.find(drawn, circuit) returned warnings
       and last Ways.of(circuit) returned paths
       and last Estimate.of(drawn, lamps, paths) returned estimated
-      and last Drops.of(drawn, lamps, circuit, totals, estimated) returned judged
-      and last unsure.find(drawn, circuit) returned warnings
+      and last Drops.of(drawn, lamps, paths, totals, estimated) returned judged
       and result == DropCheck { loads: totals, drops: judged, warnings }
   }
 
@@ -38,9 +38,13 @@ pub fn DropCheck.of(drawn: Sketch, lamps: [Lamp]) -> DropCheck {
 
   circuit = PowerCircuit.of(drawn)
   totals = Loads.of(drawn, lamps, circuit)
-  estimated = Estimate.of(drawn, lamps, Ways.of(circuit))
-  judged = Drops.of(drawn, lamps, circuit, totals, estimated)
-  DropCheck { loads: totals, drops: judged, warnings: unsure.find(drawn, circuit) }
+  warnings = unsure.find(drawn, circuit)
+  paths = Ways.of(circuit)
+
+  // The circuit is large, and using it no further lets it be freed before the estimate is made.
+  estimated = Estimate.of(drawn, lamps, paths)
+  judged = Drops.of(drawn, lamps, paths, totals, estimated)
+  DropCheck { loads: totals, drops: judged, warnings }
 }
 
 // A warning doesn't fail the check.

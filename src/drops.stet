@@ -4,10 +4,10 @@ import ./estimate { Estimate, Reading }
 import ./layout { Lamp }
 import ./loads { FeedLoad, Loads, SupplyLoad }
 import ./nearest { Reach }
-import ./power_circuit { PowerCircuit }
 import ./sketch { Sketch }
 import ./source { Place }
 import ./units { Rating }
+import ./ways { Ways }
 
 // A feed, and its lamp that has the lowest voltage.
 pub data Lowest { supply: Char, place: Place, lamp: Lamp, picovolts: big.Integer }
@@ -65,7 +65,7 @@ spec fn is_hot_spot(drawn: Sketch, currents: [i128], spot: HotSpot) -> Bool {
 pub fn Drops.of(
   drawn: Sketch,
   lamps: [Lamp],
-  circuit: PowerCircuit,
+  paths: Ways,
   totals: Loads,
   estimated: Estimate,
 ) -> Drops {
@@ -100,7 +100,7 @@ pub fn Drops.of(
     }
   }
 
-  spots = hot_spots(drawn, circuit.nearest, estimated.microamps)
+  spots = hot_spots(drawn, paths.nearest, estimated.microamps)
   Drops {
     lowest: totals.feeds.filter_map(feed => lowest_of(estimated.readings, feed)),
     low: lamps.filter(lamp => estimated.readings[lamp.piece] is some(reading) and reading.is_low()),
