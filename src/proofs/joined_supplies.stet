@@ -39,8 +39,9 @@ proof fn stretch_is_group(pieces: [Piece], power: [List<Size>], stretch: Stretch
   claim if has_clash(pieces, power, stretch.first_feed) { group.size >= 2 }
 
   stretches.connect(power, stretch.first_feed, stretch.first_feed, stretches.Steps { count: 0 })
-  prove every piece in 0..pieces.size {
-    stretch.pieces.has(piece) == are_connected(power, stretch.first_feed, piece)
+  prove every piece: Size {
+    stretch.pieces.has(piece)
+      == (piece < pieces.size and are_connected(power, stretch.first_feed, piece))
   }
 
   // Any piece of the stretch is connected to just what its first feed is.
