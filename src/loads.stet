@@ -100,12 +100,13 @@ fn feed_loads(pieces: [Piece], reaches: [Reach?], lamps: [Lamp]) -> List<FeedLoa
   var feeds = List<FeedLoad>()
   for index, piece in pieces {
     :feed(supply) = piece.part else continue
+    microamps = total(charged[index])
     feeds.push(FeedLoad {
       piece: index,
       place: piece.place,
       supply: supply.name,
-      lamps: charged[index],
-      microamps: total(charged[index]),
+      lamps: replace(edit charged[index], []),
+      microamps,
     })
   }
 
